@@ -10,7 +10,8 @@ pub type Target = Percent where 0 < it < 100, "must be above 0 and below 100"
 pub type Threshold = Int where 1 <= it <= 100
 pub type Days = Int where 1 <= it <= 65_535
 
-// A total of hourly counts, each of which may be as large as an Int.
+// A number of requests in one hour, and a total of many such numbers.
+pub type Tally = Int where it >= 0
 pub type Requests = i128 where it >= 0
 
 // 100%, in the units of a Percent.
