@@ -1,0 +1,46 @@
+// Short ways to write records in tests, with times as hours from the start of 2027.
+import ./budget { Policy, Tally }
+import ./records { Count, Exemption, Finding, Hour, Incident, Service, Task }
+
+pub fn hour(number: Int) -> Hour { Moment.from_seconds(1_798_761_600 + number * 3600) }
+
+// It may fail one request in ten, over a window of one day.
+pub fn service(name: Str, team: Str = "shop") -> Service {
+  Service { name, team, policy: Policy { target: 90, window_days: 1 } }
+}
+
+pub fn count(name: Str, at: Int, good: Tally, bad: Tally) -> Count {
+  Count { service: name, hour: hour(at), good, bad }
+}
+
+// Each finding is the service at fault, and the hour when that was found.
+pub fn incident(id: Str, name: Str, from: Int, until: Int, findings: [(Str, Int)]) -> Incident {
+  Incident {
+    id,
+    service: name,
+    from: hour(from),
+    until: hour(until),
+    findings: findings.map(((at_fault, at)) => Finding { at_fault, found_at: hour(at) }),
+  }
+}
+
+pub fn exemption(id: Str, name: Str, from: Int, until: Int, granted: Int) -> Exemption {
+  Exemption {
+    id,
+    service: name,
+    from: hour(from),
+    until: hour(until),
+    granted_at: hour(granted),
+    reason: "maintenance",
+  }
+}
+
+pub fn task(id: Str, name: Str, opened: Int, done: Int? = none) -> Task {
+  Task {
+    id,
+    service: name,
+    title: "Write the postmortem",
+    opened_at: hour(opened),
+    done_at: done.map(at => hour(at)),
+  }
+}

@@ -1,0 +1,70 @@
+// What the operations team supplies. Each record's own rules are tested as it's read, and
+// catalog.stet tests how they fit together.
+import csv
+import json { Json }
+import ./budget { Policy, Tally }
+
+pub type Name = Text where not it.is_blank(), "can't be blank"
+
+// Counts are hourly, so a period that split an hour would need a guess at when its requests failed.
+pub type Hour = Moment where it.micros() % 3_600_000_000 == 0, "must be on the hour, in UTC"
+
+// The requests that a service handled in the hour that starts at `hour`.
+pub data Count { service: Name, hour: Hour, good: Tally, bad: Tally }
+
+pub data Service { name: Name, team: Name, policy: Policy }
+
+// A period in which a service failed. It has no `until` while it's still going on.
+pub data Incident {
+  id: Name,
+  service: Name,
+  from: Hour,
+  until: Hour? = none,
+  findings: List<Finding> = [],
+}
+
+// A decision on whose fault an incident was.
+pub data Finding { at_fault: Name, found_at: Moment }
+
+// Excuses a service's budget from the failures of a period.
+pub data Exemption {
+  id: Name,
+  service: Name,
+  from: Hour,
+  until: Hour,
+  granted_at: Moment,
+  reason: Name,
+}
+
+// Follow-up work. While a required task is open, its service can't leave a freeze.
+pub data Task {
+  id: Name,
+  service: Name,
+  title: Name,
+  incident: Name? = none,
+  required: Bool = true,
+  opened_at: Moment,
+  done_at: Moment? = none,
+}
+
+pub data Records {
+  services: List<Service>,
+  incidents: List<Incident> = [],
+  exemptions: List<Exemption> = [],
+  tasks: List<Task> = [],
+}
+
+pub Count is csv.Csv
+pub Records is Json
+
+pub fn Task.holds_freeze(self, now: Moment) -> Bool {
+  claim result == (@required and @opened_at <= now and not (@done_at is some(done) and done <= now))
+
+  if not @required or now < @opened_at { return false }
+  now < (@done_at else return true)
+}
+
+// An unknown field is refused, since a misspelled threshold would silently take its default.
+pub fn parse_records(text: Str) -> Records { json.decode_strict<Records>(text) }
+
+pub fn parse_counts(text: Str) -> List<Count> { csv.decode<Count>(text, ',') }
