@@ -2,6 +2,7 @@
 // catalog.stet tests how they fit together.
 import csv
 import json { Json }
+import time
 import ./budget { Policy, Tally }
 
 pub type Name = Text where not it.is_blank(), "can't be blank"
@@ -68,3 +69,6 @@ pub fn Task.holds_freeze(self, now: Moment) -> Bool {
 pub fn parse_records(text: Str) -> Records { json.decode_strict<Records>(text) }
 
 pub fn parse_counts(text: Str) -> List<Count> { csv.decode<Count>(text, ',') }
+
+// As in 2027-01-01T05:00:00Z.
+pub fn format_time(moment: Moment) -> Text { time.format(moment).replace(".000Z", "Z") }

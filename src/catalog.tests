@@ -1,0 +1,83 @@
+import ./helpers { count, exemption, hour, incident, service, task }
+
+fn web_and_db() -> Records { Records { services: [service("web"), service("db")] } }
+
+fn with_incidents(take incidents: List<Incident>) -> Catalog {
+  Catalog(Records { ..web_and_db(), incidents }, [])
+}
+
+fn with_exemptions(take exemptions: List<Exemption>) -> Catalog {
+  Catalog(Records { ..web_and_db(), exemptions }, [])
+}
+
+fn with_tasks(take tasks: List<Task>) -> Catalog { Catalog(Records { ..web_and_db(), tasks }, []) }
+
+test "counts are filed by service, in order of time" {
+  catalog =
+    Catalog(web_and_db(), [count("web", 5, 1, 0), count("db", 5, 2, 0), count("web", 1, 3, 0)])
+  expect catalog.accounts.keys() == ["db", "web"]
+  expect catalog.accounts["web"].counts == [count("web", 1, 3, 0), count("web", 5, 1, 0)]
+}
+
+test "an hour can't be counted twice" {
+  counts = [count("web", 5, 1, 1), count("web", 6, 1, 1), count("web", 5, 1, 1)]
+  expect Catalog(web_and_db(), counts) fails Problem.duplicate_count("web", _)
+}
+
+test "names and ids are unique" {
+  expect Catalog(Records { services: [service("a"), service("a")] }, []) fails :duplicate(
+    :service,
+    "a",
+  )
+  expect with_incidents([
+    incident("I", "web", 0, 1, []),
+    incident("I", "db", 0, 1, []),
+  ]) fails :duplicate(:incident, "I")
+  expect with_exemptions([
+    exemption("E", "web", 0, 1, 0),
+    exemption("E", "db", 0, 1, 0),
+  ]) fails :duplicate(:exemption, "E")
+  expect with_tasks([task("T", "web", 0), task("T", "db", 0)]) fails :duplicate(:task, "T")
+}
+
+test "whatever a record names has to exist" {
+  expect Catalog(web_and_db(), [count("x", 0, 1, 1)]) fails :unknown(:service, "x")
+  expect with_incidents([incident("I", "x", 0, 1, [])]) fails :unknown(:service, "x")
+  expect with_incidents([incident("I", "web", 0, 1, [("x", 1)])]) fails :unknown(:service, "x")
+  expect with_exemptions([exemption("E", "x", 0, 1, 0)]) fails :unknown(:service, "x")
+  expect with_tasks([task("T", "x", 0)]) fails :unknown(:service, "x")
+  expect with_tasks([Task { ..task("T", "web", 0), incident: "I" }]) fails :unknown(:incident, "I")
+}
+
+test "a record's times have to be in order" {
+  expect with_incidents([incident("I", "web", 1, 1, [])]) fails :out_of_order(:incident, "I")
+  expect with_incidents([incident("I", "web", 1, 2, [("db", 0)])]) fails :out_of_order(
+    :incident,
+    "I",
+  )
+  expect with_exemptions([exemption("E", "web", 1, 1, 0)]) fails :out_of_order(:exemption, "E")
+  expect with_tasks([task("T", "web", 2, 1)]) fails :out_of_order(:task, "T")
+}
+
+test "findings about one hour that are made at the same time have to agree" {
+  first = incident("I", "web", 0, 3, [("db", 9)])
+  expect with_incidents([
+    incident("J", "web", 2, 5, [("web", 9)]),
+    first,
+  ]) fails :conflicting_findings("I", "J")
+  expect with_incidents([
+    incident("I", "web", 0, 3, [("db", 9), ("web", 9)]),
+  ]) fails :conflicting_findings("I", "I")
+
+  compatible = each(
+    incident("J", "web", 3, 5, [("web", 9)]),
+    incident("J", "web", 2, 5, [("web", 10)]),
+    incident("J", "web", 2, 5, [("db", 9)]),
+  )
+  expect with_incidents([first, compatible]).accounts["web"].blames.size == 2
+}
+
+test "a problem says what to mend" {
+  expect Problem.duplicate_count("web", hour(5)).message()
+    == "web has two counts for 2027-01-01T05:00:00Z"
+}
