@@ -70,6 +70,11 @@ pub fn Catalog.new(records: Records, take counts: List<Count>) -> Catalog {
   catalog
 }
 
+// `name` has to be one of this catalog's services.
+pub fn Catalog.account(self, name: Str) -> read Account {
+  @accounts.get(name) else panic("every service that a record names has an account")
+}
+
 fn unknown_service(name: Str) -> Problem { :unknown(:service, name) }
 
 fn check_unique(kind: Kind, ids: [Str]) {

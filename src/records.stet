@@ -58,6 +58,8 @@ pub data Records {
 pub Count is csv.Csv
 pub Records is Json
 
+pub fn Exemption.covers(self, hour: Moment) -> Bool { @from <= hour < @until }
+
 pub fn Task.holds_freeze(self, now: Moment) -> Bool {
   claim result == (@required and @opened_at <= now and not (@done_at is some(done) and done <= now))
 
