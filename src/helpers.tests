@@ -44,3 +44,11 @@ pub fn task(id: Str, name: Str, opened: Int, done: Int? = none) -> Task {
     done_at: done.map(at => hour(at)),
   }
 }
+
+// 100 good requests in each hour, except for the failures that are given by hour.
+pub fn traffic(name: Str, from: Int, until: Int, failures: [(Int, Int)] = []) -> List<Count> {
+  List.filled_by(until - from, offset => {
+    bad = failures.sum(((at, number)) => if at == from + offset { number } else { 0 })
+    count(name, from + offset, 100, bad)
+  })
+}
