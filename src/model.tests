@@ -1,0 +1,232 @@
+// Compares the library with a slow model, which works each hour out afresh from the raw records and
+// calls none of the library's rules.
+import random
+import ./budget { Usage }
+import ./charges { Payer, ledger }
+import ./helpers { count, hour }
+import ./records { Count, Finding, Service }
+import ./replay { Change }
+import ./report { Report, ServiceReport }
+import ./standing { Standing }
+import ./worlds { World, last_hour }
+
+fn model_payer(world: World, failed: Count, now: Moment) -> Payer {
+  var latest: Finding? = none
+  for incident in world.records.incidents {
+    if incident.service != failed.service or failed.hour < incident.from { continue }
+    if incident.until is some(until) and failed.hour >= until { continue }
+    for finding in incident.findings {
+      if finding.found_at > now { continue }
+      if latest is some(other) and other.found_at > finding.found_at { continue }
+      latest = finding
+    }
+  }
+
+  at_fault = latest?.at_fault else failed.service
+  exemptions = world.records.exemptions.filter(each => {
+    each.service == at_fault and each.granted_at <= now and each.from <= failed.hour < each.until
+  })
+
+  first = exemptions.min_by(each => (each.granted_at, each.id[..])) else return :budget(at_fault)
+  :exemption(first.id)
+}
+
+fn model_usage(world: World, service: Service, now: Moment) -> Usage {
+  start = now - service.policy.window_days * 24h
+  var usage = Usage {}
+  for each in world.counts {
+    if each.hour >= now { continue }
+    if each.service == service.name {
+      usage.hours_watched = max(usage.hours_watched, (now - max(each.hour, start)) / 1h)
+    }
+
+    if each.hour < start { continue }
+    if each.bad > 0 and model_payer(world, each, now) == :budget(service.name) {
+      usage.spent += each.bad
+    }
+
+    if each.service == service.name {
+      usage.good += each.good
+      usage.hours_with_data += 1
+      if each.hour == now - 1h { usage.has_latest_hour = true }
+    }
+  }
+
+  usage
+}
+
+fn model_standing(
+  world: World,
+  service: Service,
+  before: Standing,
+  usage: Usage,
+  now: Moment,
+) -> Standing {
+  policy = service.policy
+
+  // Both are in millionths of a request.
+  spent = usage.spent * 1_000_000
+  allowance = (usage.good + usage.spent) * (1_000_000 - policy.target.units)
+  is_covered = usage.hours_with_data > 0
+    and 100 * usage.hours_with_data >= policy.min_coverage * usage.hours_watched
+  are_tasks_done = world.records.tasks.all(task => {
+    task.service != service.name
+      or not task.required
+      or task.opened_at > now
+      or (task.done_at is some(done) and done <= now)
+  })
+
+  may_thaw = 100 * spent < policy.exit_below * allowance and is_covered and are_tasks_done
+
+  earned: Standing = if spent > allowance or (before == :frozen and not may_thaw) {
+    :frozen
+  } else if 100 * spent > policy.caution_above * allowance or not is_covered {
+    :caution
+  } else {
+    :normal
+  }
+
+  if not usage.has_latest_hour and Int(earned) < Int(before) { before } else { earned }
+}
+
+fn model_history(world: World, service: Service, end: Int) -> List<Change> {
+  var history = List<Change>(), before = Standing.caution
+  for at in 0..=end {
+    usage = model_usage(world, service, hour(at))
+    standing = model_standing(world, service, before, usage, hour(at))
+    if standing != before { history.push(Change { at: hour(at), standing, usage }) }
+    before = standing
+  }
+
+  history
+}
+
+fn services_at(world: World, now: Moment) -> List<ServiceReport> {
+  Report(world.catalog(), now).teams
+    .flat_map(team => team.services)
+    .sorted_by(each => each.service.name[..])
+}
+
+// The last of these are well past the end of the counts.
+fn random_hour(seed: u64) -> Int { Int(seed % 150) }
+
+test "each service's history and spending match the model" (seed: u64) {
+  world = World(seed)
+  end = each(random_hour(seed), last_hour)
+  reports = services_at(world, hour(end))
+  expect reports.map(report => report.service) == world.records.services
+  for report in reports {
+    expect report.history == model_history(world, report.service, end)
+    expect report.usage == model_usage(world, report.service, hour(end))
+  }
+}
+
+test "the ledger has each failure once, with the model's payer" (seed: u64) {
+  world = World(seed)
+  now = hour(random_hour(seed))
+  failed = world.counts.filter(each => each.bad > 0 and each.hour < now)
+  expect ledger(world.catalog(), now).map(charge => (charge.count, charge.payer))
+    == failed.map(each => (each, model_payer(world, each, now)))
+}
+
+test "budgets and exemptions add up to the window's failures" (seed: u64) {
+  var world = World(seed)
+  for edit service in world.records.services { service.policy.window_days = 1 }
+
+  for at in Int(seed % 7)..last_hour by 7 {
+    start = hour(at - 24)
+    spent = services_at(world, hour(at)).sum(report => Int(report.usage.spent))
+    exempt = ledger(world.catalog(), hour(at))
+      .filter(charge => charge.payer is :exemption(_) and charge.count.hour >= start)
+      .sum(charge => charge.count.bad)
+    failed = world.counts.filter(each => start <= each.hour < hour(at)).sum(each => each.bad)
+    expect spent + exempt == failed
+  }
+}
+
+// Leaves out all that was counted or decided after `now`.
+fn World.known_at(take self, now: Moment) -> World {
+  @counts.retain(each => each.hour < now)
+  for edit incident in @records.incidents { incident.findings.retain(each => each.found_at <= now) }
+  @records.exemptions.retain(each => each.granted_at <= now)
+  @records.tasks.retain(each => each.opened_at <= now)
+  self
+}
+
+test "later records and the order of the records change nothing" (seed: u64) {
+  world = World(seed)
+  now = hour(random_hour(seed))
+  var other = world.known_at(now), rng = random.new(seed)
+  rng.shuffle(edit other.counts)
+  rng.shuffle(edit other.records.services)
+  rng.shuffle(edit other.records.incidents)
+  rng.shuffle(edit other.records.exemptions)
+  rng.shuffle(edit other.records.tasks)
+  expect Report(other.catalog(), now) == Report(world.catalog(), now)
+  expect ledger(other.catalog(), now) == ledger(world.catalog(), now)
+}
+
+// A service's first count stays, since its coverage is measured from there.
+test "losing the data of hours without failures never improves a standing" (seed: u64) {
+  world = World(seed)
+  var patchy = copy world, rng = random.new(seed), seen = Set<Text>()
+  patchy.counts.retain(each => {
+    is_first = not seen.has(each.service)
+    seen.add(each.service)
+    is_first or each.bad > 0 or rng.below(8) > 0
+  })
+
+  now = hour(random_hour(seed))
+  whole = services_at(world, now)
+  for at, report in services_at(patchy, now) {
+    expect report.standing.severity >= whole[at].standing.severity
+  }
+}
+
+test "the earliest thaw comes true in the best case, and no worse future beats it" (seed: u64) {
+  now = 10 + Int(seed % 70)
+  var past = World(seed).known_at(hour(now)), rng = random.new(seed)
+  for edit task in past.records.tasks {
+    task.done_at = min(task.done_at else hour(now) + 1s, hour(now) + 1s)
+  }
+
+  for at, report in services_at(past, hour(now)) {
+    thaw = report.thaw else continue
+    var best = copy past, worse = copy past
+    for future in now..now + 48 {
+      best.counts.push(count(report.service.name, future, thaw.hourly_good, 0))
+      if rng.below(10) > 0 {
+        good = thaw.hourly_good - rng.below(thaw.hourly_good / 4 + 1)
+        worse.counts.push(count(report.service.name, future, good, rng.below(2)))
+      }
+    }
+
+    expect services_at(best, thaw.earliest)[at].standing != :frozen
+    for world in [best, worse] {
+      changes = services_at(world, thaw.earliest - 1h)[at].history
+      expect changes == report.history
+    }
+  }
+}
+
+test "the random worlds reach the cases that matter" {
+  var thaws = 0, held_by_tasks = 0, moved = 0, exempt = 0
+  for seed in 0..50 {
+    world = World(u64(seed))
+    for report in services_at(world, hour(70)) {
+      thaws += report.history[..max(report.history.size - 1, 0)].count(
+        each => each.standing == :frozen
+      )
+      if report.thaw is some(thaw) and thaw.obstacles == [:tasks] { held_by_tasks += 1 }
+    }
+
+    for charge in ledger(world.catalog(), hour(70)) {
+      match charge.payer {
+        :budget(name) => if name != charge.count.service { moved += 1 }
+        :exemption(_) => exempt += 1
+      }
+    }
+  }
+
+  expect thaws >= 30 and held_by_tasks >= 3 and moved >= 20 and exempt >= 20
+}

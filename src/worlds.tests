@@ -1,0 +1,99 @@
+// Random records for three services over a few days, crowded enough that they often overlap.
+import random { Rng }
+import ./budget { Policy, Target, Threshold }
+import ./catalog { Catalog }
+import ./helpers { count, hour }
+import ./records { Count, Exemption, Finding, Incident, Records, Service, Task }
+
+pub const last_hour = 90
+
+const names: List<Text> = ["api", "db", "web"]
+const targets: List<Target> = [80, 90, 97.5]
+const thresholds: List<Threshold> = [1, 25, 50, 50, 75, 90, 100]
+
+pub data World { records: Records, counts: List<Count> }
+
+pub fn World.catalog(self) -> Catalog { Catalog(@records, @counts) }
+
+pub fn World.new(seed: u64) -> World {
+  var rng = random.new(seed), counts = List<Count>()
+  for name in names { counts.append(random_counts(edit rng, name)) }
+
+  records = Records {
+    services: names.map(name => random_service(edit rng, name)),
+    incidents: List.filled_by(rng.below(6), number => random_incident(edit rng, number)),
+    exemptions: List.filled_by(rng.below(5), number => random_exemption(edit rng, number)),
+    tasks: List.filled_by(rng.below(5), number => random_task(edit rng, number)),
+  }
+
+  World { records, counts }
+}
+
+fn pick<T: Copy>(edit rng: Rng, choices: [T]) -> T { choices[rng.below(choices.size)] }
+
+// A time on the hour or the half hour, in the two days from `from`.
+fn later(edit rng: Rng, from: Moment) -> Moment { from + rng.below(96) * 30m }
+
+fn random_service(edit rng: Rng, name: Str) -> Service {
+  policy = Policy {
+    target: pick(edit rng, targets),
+    window_days: 1 + rng.below(5) / 4,
+    caution_above: pick(edit rng, thresholds),
+    exit_below: pick(edit rng, thresholds),
+    min_coverage: pick(edit rng, thresholds),
+  }
+
+  Service { name, team: "team {rng.below(2)}", policy }
+}
+
+// Failures come mostly in the first 40 hours. Gaps are single hours, and sometimes a long blackout.
+fn random_counts(edit rng: Rng, name: Str) -> List<Count> {
+  var counts = List<Count>(), at = rng.below(10)
+  while at < last_hour {
+    bad = if rng.below(if at < 40 { 6 } else { 30 }) == 0 { rng.below(15) * 10 } else { 0 }
+    counts.push(count(name, at, rng.below(11) * 10, bad))
+    at += match rng.below(100) {
+      0 => 30
+      1..=6 => 2
+      else => 1
+    }
+  }
+
+  counts
+}
+
+// Findings made at the same time may not disagree, so each has its own second.
+fn random_incident(edit rng: Rng, number: Int) -> Incident {
+  from = hour(rng.below(40))
+  findings = List.filled_by(rng.below(3), each => Finding {
+    at_fault: pick(edit rng, names),
+    found_at: later(edit rng, from) + (number * 2 + each) * 1s,
+  })
+
+  until: Moment? = if rng.below(8) == 0 { none } else { from + (1 + rng.below(20)) * 1h }
+  Incident { id: "I{number}", service: pick(edit rng, names), from, until, findings }
+}
+
+fn random_exemption(edit rng: Rng, number: Int) -> Exemption {
+  from = hour(rng.below(40))
+  Exemption {
+    id: "E{number}",
+    service: pick(edit rng, names),
+    from,
+    until: from + (1 + rng.below(20)) * 1h,
+    granted_at: later(edit rng, from - 12h),
+    reason: "maintenance",
+  }
+}
+
+fn random_task(edit rng: Rng, number: Int) -> Task {
+  opened_at = later(edit rng, hour(10))
+  Task {
+    id: "T{number}",
+    service: pick(edit rng, names),
+    title: "Mend it",
+    required: rng.below(4) > 0,
+    opened_at,
+    done_at: if rng.below(6) == 0 { none } else { later(edit rng, opened_at) },
+  }
+}
