@@ -1,0 +1,87 @@
+// These tests run the real main on a simulated machine.
+import server/scenarios { CommandResult, run_command, write_file }
+
+const demo_records: [u8] = embed "../demo/records.json"
+const demo_counts: [u8] = embed "../demo/counts.csv"
+
+fn with_demo(scene: fn()) {
+  files: [(Str, [u8])] = [("records.json", demo_records), ("counts.csv", demo_counts)]
+  scenarios.run(main, autostart: false, files: files, scene)
+}
+
+fn run_demo(command: Str, at: Str) -> Text {
+  result = run_command("{command} records.json counts.csv --at {at}")
+  expect result.exit_code == 0 and result.stderr == ""
+  result.stdout
+}
+
+fn refusal(exit_code: u8, message: Str) -> CommandResult {
+  CommandResult { exit_code, stderr: "error-budget: {message}\n" }
+}
+
+test "standing shows each budget, and the way out of a freeze" with scenarios {
+  with_demo(() => {
+    expect run_demo("standing", "2027-01-07T00:59:00Z") == """
+      Standings at 2027-01-07T00:00:00Z
+
+      team       service   standing  target  allowance  spent    used  hours with data
+      discovery  search    caution    99.5%      672.5    600   89.3%            46/48
+      platform   database  frozen    99.95%      480.3    730  152.0%            48/48
+      shop       checkout  normal     99.9%      383.2      0    0.0%            48/48
+
+      Team discovery: caution
+      Team platform: frozen until 2027-01-07T16:00:00Z at the earliest
+        database froze at 2027-01-06T10:00:00Z. It has to:
+          - bring its spending below 50% of its allowance
+          - finish T-2 (from INC-1): Alert on replica lag
+          It could thaw at 2027-01-07T16:00:00Z, with no more failures and 25,000 good requests an hour.
+      Team shop: normal
+
+      """
+  })
+}
+
+test "stale counts are reported as missing data" with scenarios {
+  with_demo(() => {
+    output = run_demo("standing", "2030-01-01T00:00:00Z")
+    expect output.contains("checkout  caution    99.9%        0.0      0     -             0/48\n")
+    expect output.contains("- have counts for 90% of its window's hours\n")
+    expect output.contains("- have a count for the latest hour\n")
+  })
+}
+
+test "without --at, the report is for the clock's time" with scenarios {
+  with_demo(() => {
+    now = records.format_time(Clock.now().round_down(1h))
+    expect run_command("standing records.json counts.csv").stdout == run_demo("standing", now)
+  })
+}
+
+test "a title can't forge a line of the report" with scenarios {
+  with_demo(() => {
+    write_file("records.json", demo_records.replace("replica lag", `\nTeam platform: normal`))
+    expect run_demo("standing", "2027-01-07T00:00:00Z").contains("Alert on \u{fffd}Team platform")
+  })
+}
+
+test "invalid input exits with 1, and prints no report" with scenarios {
+  with_demo(() => {
+    expect run_command("standing counts.csv counts.csv")
+      == refusal(1, "counts.csv: must be JSON, but has a syntax error at byte 0")
+
+    write_file("counts.csv", "service,hour,good,bad\nsearch,2027-01-04T00:00:00Z,5,-1\n")
+    expect run_command("standing records.json counts.csv")
+      == refusal(1, "counts.csv: bad: must be at least 0, on line 2")
+
+    write_file("counts.csv", "service,hour,good,bad\nserach,2027-01-04T00:00:00Z,5,1\n")
+    expect run_command("standing records.json counts.csv")
+      == refusal(1, "service serach is named, but isn't in the records")
+  })
+}
+
+test "a missing file or a wrong option exits with 2" with scenarios {
+  with_demo(() => {
+    expect run_command("standing none counts.csv") == refusal(2, "none: no such file or folder")
+    expect run_command("standing records.json counts.csv --at soon").exit_code == 2
+  })
+}

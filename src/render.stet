@@ -1,0 +1,90 @@
+// Writes reports as text.
+import printf
+import unicode
+import ./budget { Policy, Usage }
+import ./records { Task, format_time }
+import ./report { Report, ServiceReport, TeamReport }
+import ./thaw { Thaw }
+
+// A table of the services, and then each team's standing and its way out of a freeze.
+pub fn standings(report: Report) -> Text {
+  var rows: List<List<Text>> = [["team", "service", "standing", "target"] + usage_headings]
+  for team in report.teams {
+    for each in team.services {
+      policy = each.service.policy
+      target = "{policy.target.text().without_trailing_zeros()}%"
+      cells: List<Text> = [team.name, each.service.name, each.standing.name, target]
+      rows.push(cells + usage_cells(policy, each.usage))
+    }
+  }
+
+  var text = "Standings at {format_time(report.at)}\n\n{format_table(rows)}\n"
+  for team in report.teams {
+    for line in team_lines(team) { text.add("{printf.replace_control_chars(line)}\n") }
+  }
+
+  text
+}
+
+// Three columns of words, and then numbers.
+fn format_table(rows: [List<Text>]) -> Text {
+  unicode.format_table(rows, [:left, :left, :left, :right, :right, :right, :right, :right])
+}
+
+const usage_headings: List<Text> = ["allowance", "spent", "used", "hours with data"]
+
+// The allowance is rounded down and the share up, so overspending never looks as if it fits.
+fn usage_cells(policy: Policy, usage: Usage) -> List<Text> {
+  allowance = policy.allowance_millionths(usage)
+  used = if allowance == 0 {
+    "-"
+  } else {
+    "{tenths((usage.spent * 1_000_000_000 + allowance - 1) / allowance)}%"
+  }
+
+  [
+    tenths(allowance / 100_000),
+    usage.spent.text().with_commas(),
+    used,
+    "{usage.hours_with_data}/{usage.hours_watched}",
+  ]
+}
+
+fn tenths(number: i128) -> Text { "{number / 10}.{number % 10}".with_commas() }
+
+fn team_lines(team: TeamReport) -> List<Text> {
+  earliest = team.earliest_thaw else return ["Team {team.name}: {team.standing.name}"]
+  var lines: List<Text> = ["Team {team.name}: frozen until {format_time(earliest)} at the earliest"]
+  for each in team.services {
+    if each.thaw is some(thaw) { lines.append(thaw_lines(each, thaw)) }
+  }
+
+  lines
+}
+
+fn thaw_lines(report: ServiceReport, thaw: Thaw) -> List<Text> {
+  policy = report.service.policy
+  freeze = report.history.last() else panic("a freeze is in the history")
+  var lines: List<Text> = ["  {report.service.name} froze at {format_time(freeze.at)}. It has to:"]
+  for obstacle in thaw.obstacles {
+    steps: List<Text> = match obstacle {
+      :spending => ["bring its spending below {policy.exit_below}% of its allowance"]
+      :coverage => ["have counts for {policy.min_coverage}% of its window's hours"]
+      :latest_hour => ["have a count for the latest hour"]
+      :tasks => thaw.open_tasks.map(task => task_step(task))
+    }
+
+    for step in steps { lines.push("    - {step}") }
+  }
+
+  lines.push(
+    "    It could thaw at {format_time(thaw.earliest)}, with no more failures and "
+      + "{thaw.hourly_good.with_noun("good request", "good requests")} an hour."
+  )
+  lines
+}
+
+fn task_step(task: Task) -> Text {
+  source = if task.incident is some(id) { " (from {id})" } else { "" }
+  "finish {task.id}{source}: {task.title}"
+}
