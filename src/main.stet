@@ -3,6 +3,7 @@ import io
 import system
 import time
 import ./catalog { Catalog }
+import ./charges
 import ./records
 import ./render
 import ./report { Report }
@@ -12,6 +13,8 @@ data Options { command: Command }
 
 type Command =
   | standing(Inputs)  // show each standing, and the way out of each freeze
+  | history(Inputs)   // list every change of standing
+  | charges(Inputs)   // list who pays for each hour's failures, as CSV
 
 data Inputs {
   records: cli.File,    // services, incidents, exemptions and tasks, as JSON
@@ -39,11 +42,14 @@ fn Inputs.load(self) -> Catalog {
 }
 
 // The default is the clock and not the last count, so that stale counts show up as missing data.
-fn Inputs.now(self) -> Moment { @at?.moment() else Clock.now() }
+// It's rounded down so that all three commands describe the same moment.
+fn Inputs.now(self) -> Moment { (@at?.moment() else Clock.now()).round_down(1h) }
 
 fn run(command: Command) -> Text {
   match command {
     :standing(inputs) => render.standings(Report(inputs.load(), inputs.now()))
+    :history(inputs) => render.history(Report(inputs.load(), inputs.now()))
+    :charges(inputs) => render.ledger(charges.ledger(inputs.load(), inputs.now()))
   }
 }
 

@@ -41,6 +41,40 @@ test "standing shows each budget, and the way out of a freeze" with scenarios {
   })
 }
 
+test "history shows the freeze moving, and checkout waiting for its postmortem" with scenarios {
+  with_demo(() => {
+    expect run_demo("history", "2027-01-07T00:00:00Z") == """
+      time                  service   standing  allowance  spent    used  hours with data
+      2027-01-04T01:00:00Z  checkout  normal          6.0      0    0.0%              1/1
+      2027-01-04T01:00:00Z  database  normal          7.5      0    0.0%              1/1
+      2027-01-04T01:00:00Z  search    normal         11.2      0    0.0%              1/1
+      2027-01-05T15:00:00Z  checkout  frozen        310.0    329  106.2%            39/39
+      2027-01-06T10:00:00Z  database  frozen        480.3    742  154.5%            48/48
+      2027-01-06T10:00:00Z  search    caution       710.0    600   84.6%            48/48
+      2027-01-06T13:00:00Z  checkout  normal        383.2      9    2.4%            48/48
+
+      """
+  })
+}
+
+test "charges names one payer for each hour's failures" with scenarios {
+  with_demo(() => {
+    expect run_demo("charges", "2027-01-07T00:00:00Z") == """
+      service,hour,failed,budget,exemption,incident
+      checkout,2027-01-04T20:00:00Z,9,checkout,,
+      checkout,2027-01-05T14:00:00Z,320,database,,INC-1
+      checkout,2027-01-05T15:00:00Z,410,database,,INC-1
+      database,2027-01-04T10:00:00Z,12,database,,
+      search,2027-01-05T02:00:00Z,2000,,EX-1,
+      search,2027-01-06T09:00:00Z,600,search,,
+
+      """
+
+    // The finding of 09:40 takes effect at 10:00, as it does for the standings.
+    expect run_demo("charges", "2027-01-06T09:50:00Z").contains(",320,checkout,,\n")
+  })
+}
+
 test "stale counts are reported as missing data" with scenarios {
   with_demo(() => {
     output = run_demo("standing", "2030-01-01T00:00:00Z")

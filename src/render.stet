@@ -1,7 +1,9 @@
 // Writes reports as text.
+import csv
 import printf
 import unicode
 import ./budget { Policy, Usage }
+import ./charges { Charge }
 import ./records { Task, format_time }
 import ./report { Report, ServiceReport, TeamReport }
 import ./thaw { Thaw }
@@ -24,6 +26,40 @@ pub fn standings(report: Report) -> Text {
   }
 
   text
+}
+
+// Every change of standing, oldest first, with the figures at the time.
+pub fn history(report: Report) -> Text {
+  var rows = List<List<Text>>()
+  for team in report.teams {
+    for each in team.services {
+      for change in each.history {
+        cells: List<Text> = [format_time(change.at), each.service.name, change.standing.name]
+        rows.push(cells + usage_cells(each.service.policy, change.usage))
+      }
+    }
+  }
+
+  rows.sort()
+  rows.insert(0, ["time", "service", "standing"] + usage_headings)
+  format_table(rows)
+}
+
+// CSV, in which each row names either a budget or an exemption.
+pub fn ledger(charges: [Charge]) -> Text {
+  var writer = csv.Writer.for_people(',', line_ending: :lf)
+  writer.write_row(["service", "hour", "failed", "budget", "exemption", "incident"])
+  for Charge { count, payer, incident } in charges {
+    (budget, exemption) = match payer {
+      :budget(name) => (name[..], "")
+      :exemption(id) => ("", id[..])
+    }
+
+    hour = format_time(count.hour)
+    writer.write_row([count.service, hour, "{count.bad}", budget, exemption, incident else ""])
+  }
+
+  writer.take_text()
 }
 
 // Three columns of words, and then numbers.
