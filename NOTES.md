@@ -12,4 +12,21 @@
 3. A freeze lifts only when the budget has recovered past the exit threshold and the required follow-up tasks are done.
 4. An hour without data earns no allowance, and never improves a standing.
 5. A standing depends only on what was known at the time, and not on the order of the records.
-6. A freeze never lifts before the earliest thaw that was reported, unless a charge moves or traffic beats the window's best hour.
+6. A freeze never lifts before the earliest thaw that was reported, unless a charge is moved or exempted, past counts are amended, or traffic beats the window's best hour.
+
+## Other rules
+- Spending exactly the allowance meets the target, and doesn't freeze. Each threshold has to be passed, not just reached.
+- A bad enough hour goes straight from normal to frozen. The allowance comes from the requests so far, so a new service has little to spend.
+- A service starts in caution. Its coverage is measured from its first count, until that leaves the window.
+- A row of 0 good and 0 bad is a quiet hour, which counts as data. A window with no good requests never lifts a freeze.
+- Missing hours can bring on a freeze, since good hours leave the window and none replace them.
+- A count is taken as known when its hour ends, so one that's supplied late does change the replayed history.
+- A finding, an exemption or a task's opening or completion takes effect at the first whole hour at or after its time.
+- A finding moves all of the service's failures in the incident's hours. They age from when they failed, and add to the dependency's own.
+- Blame isn't passed along a chain of incidents. To move a charge again, or back, add a later finding. Any listed service can be blamed, and an outside vendor has to be listed as one.
+- An exemption excuses one service's budget. If a finding moves the charge to a service with no exemption, that service pays. Of overlapping exemptions the first granted is charged, and then the lowest id.
+- Good requests in an exempt hour still count. Failures that are moved or exempt earn their service no allowance.
+- A task holds the freeze of the service that it names, wherever its incident's charge goes. An open task never starts a freeze.
+- The whole input is refused, even for a record dated after the report, if it has an unknown JSON field, a repeated name or id, two counts for one service and hour, a name that isn't recorded, an empty period, a finding before its incident, a task done before it was opened, or findings made at the same time that blame different services for the same failures.
+- A target is above 0 and below 100, with up to four decimal places. A window is 1 to 65,535 days.
+- The printed allowance is rounded down and the share used is rounded up, to a tenth. Decisions use exact values. A thaw after the year 9999 is printed as that year's last moment.
