@@ -192,6 +192,10 @@ test "the earliest thaw comes true in the best case, and no worse future beats i
 
   for at, report in services_at(past, hour(now)) {
     thaw = report.thaw else continue
+    start = hour(now) - report.service.policy.window_days * 24h
+    recent = past.counts.filter(each => each.service == report.service.name and each.hour >= start)
+    expect thaw.hourly_good == max(recent.map(each => each.good).max() else 0, 1)
+
     var best = copy past, worse = copy past
     for future in now..now + 48 {
       best.counts.push(count(report.service.name, future, thaw.hourly_good, 0))
