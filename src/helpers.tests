@@ -1,12 +1,12 @@
 // Short ways to write records in tests, with times as hours from the start of 2027.
-import ./budget { Policy, Tally }
+import ./budget { Days, Policy, Tally }
 import ./records { Count, Exemption, Finding, Hour, Incident, Service, Task }
 
 pub fn hour(number: Int) -> Hour { Moment.from_seconds(1_798_761_600 + number * 3600) }
 
-// It may fail one request in ten, over a window of one day.
-pub fn service(name: Str, team: Str = "shop") -> Service {
-  Service { name, team, policy: Policy { target: 90, window_days: 1 } }
+// It may fail one request in ten.
+pub fn service(name: Str, team: Str = "shop", window_days: Days = 1) -> Service {
+  Service { name, team, policy: Policy { target: 90, window_days } }
 }
 
 pub fn count(name: Str, at: Int, good: Tally, bad: Tally) -> Count {

@@ -1,7 +1,7 @@
 import ./catalog { Catalog }
 import ./charges
 import ./helpers { count, exemption, hour, incident, service, task, traffic }
-import ./records { Finding, Incident, Records }
+import ./records { Finding, Incident, Records, Service }
 
 fn plain() -> Records { Records { services: [service("web"), service("db")] } }
 
@@ -53,6 +53,37 @@ test "a finding takes effect at the end of its hour" {
 test "a finding about hours that have left the window freezes nobody" {
   records = Records { ..plain(), incidents: [incident("I", "web", 30, 31, [("db", 55)])] }
   expect history(records, outage() + traffic("db", 0, 100), "db") == [(1, :normal), (103, :caution)]
+}
+
+test "a window is as long as its policy says" {
+  days = each(7, 28, 30, 90, 400)
+  records = Records { services: [service("web", window_days: days)] }
+  counts = traffic("web", 0, days * 24 + 40, [(30, 1_000_000)])
+  expect history(records, counts)[..3] == [(1, :normal), (31, :frozen), (31 + days * 24, :normal)]
+}
+
+test "a finding or an exemption moves the charge however late it comes" {
+  // An outage in hour 30 is in a window of 90 days until 2191.
+  decided = each(30 + 7 * 24, 30 + 40 * 24, 2190)
+  services: List<Service> = [service("web", window_days: 90), service("db", window_days: 90)]
+  counts = traffic("web", 0, 2200, [(30, 1_000_000)]) + traffic("db", 0, 2200)
+
+  blamed = Records { services, incidents: [incident("I", "web", 30, 31, [("db", decided)])] }
+  expect history(blamed, counts)[..3] == [(1, :normal), (31, :frozen), (decided, :normal)]
+  expect history(blamed, counts, "db")[..3] == [(1, :normal), (decided, :frozen), (2191, :normal)]
+
+  excused = Records { services, exemptions: [exemption("E", "web", 30, 31, decided)] }
+  expect history(excused, counts) == history(blamed, counts)
+}
+
+test "a moved charge lasts for the window of the service that pays" {
+  records = Records {
+    services: [service("web"), service("db", window_days: 30)],
+    incidents: [incident("I", "web", 30, 31, [("db", 500)])],
+  }
+
+  counts = traffic("web", 0, 100, [(30, 1_000_000)]) + traffic("db", 0, 800)
+  expect history(records, counts, "db")[..3] == [(1, :normal), (500, :frozen), (751, :normal)]
 }
 
 test "an exemption that's granted in advance prevents a freeze" {
