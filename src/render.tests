@@ -1,0 +1,56 @@
+import ./catalog { Catalog }
+import ./helpers { count, hour, service, task, traffic }
+import ./records { Count, Records, Service }
+
+// The lines below the table.
+fn ways_out(records: Records, take counts: List<Count>, at: Int) -> Text {
+  text = standings(Report(Catalog(records, counts), hour(at)))
+  text[(text.find_bytes("Team ") else panic("there's a team"))..]
+}
+
+test "each frozen service's way out has its own thresholds, tasks and times" {
+  policy = Policy { target: 90, window_days: 1 }
+  records = Records {
+    services: [
+      Service { ..service("api"), policy: Policy { ..policy, exit_below: 20, min_coverage: 100 } },
+      service("cart"),
+      Service { ..service("web"), policy: Policy { ..policy, exit_below: 65, min_coverage: 95 } },
+    ],
+    tasks: [task("A", "web", 33), task("B", "web", 32), task("C", "web", 32, 34)],
+  }
+
+  counts = traffic("api", 0, 38, [(35, 300)])
+    + traffic("cart", 0, 40)
+    + traffic("web", 0, 37, [(30, 300)])
+    + [count("web", 39, 150, 0)]
+  expect ways_out(records, counts, 40) == """
+    Team shop: frozen until 2027-01-03T16:00:00Z at the earliest
+      api froze at 2027-01-02T12:00:00Z. It has to:
+        - bring its spending below 20% of its allowance
+        - have counts for 100% of its window's hours
+        - have a count for the latest hour
+        It could thaw at 2027-01-03T16:00:00Z, with no more failures and 100 good requests an hour.
+      web froze at 2027-01-02T07:00:00Z. It has to:
+        - bring its spending below 65% of its allowance
+        - have counts for 95% of its window's hours
+        - finish B: Write the postmortem
+        - finish A: Write the postmortem
+        It could thaw at 2027-01-03T14:00:00Z, with no more failures and 150 good requests an hour.
+
+    """
+}
+
+test "a service that has frozen before is given the start of the freeze that it's in" {
+  counts = traffic("web", 0, 200, [(30, 300), (80, 300), (85, 300), (130, 300)])
+  (at, froze) = each((40, 31), (90, 81), (140, 131))
+  expect ways_out(Records { services: [service("web")] }, counts, at).lines()[1]
+    == "  web froze at {format_time(hour(froze))}. It has to:"
+}
+
+test "rounding never makes overspending look as if it fits" {
+  policy = Policy { target: 99.9 }
+  expect usage_cells(policy, Usage { good: 999_000, spent: 1000 })[..3]
+    == ["1,000.0", "1,000", "100.0%"]
+  expect usage_cells(policy, Usage { good: 998_999, spent: 1000 })[..3]
+    == ["999.9", "1,000", "100.1%"]
+}
