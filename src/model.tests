@@ -89,9 +89,9 @@ fn model_standing(
   if not usage.has_latest_hour and Int(earned) < Int(before) { before } else { earned }
 }
 
-fn model_history(world: World, service: Service, end: Int) -> List<Change> {
+fn model_history(world: World, service: Service, end: Moment) -> List<Change> {
   var history = List<Change>(), before = Standing.caution
-  for at in 0..=end {
+  for at in 0..=(end - hour(0)) / 1h {
     usage = model_usage(world, service, hour(at))
     standing = model_standing(world, service, before, usage, hour(at))
     if standing != before { history.push(Change { at: hour(at), standing, usage }) }
@@ -111,35 +111,35 @@ fn services_at(world: World, now: Moment) -> List<ServiceReport> {
 fn random_hour(seed: u64) -> Int { Int(seed % 150) }
 
 test "each service's history and spending match the model" (seed: u64) {
-  world = World(seed)
-  end = each(random_hour(seed), last_hour)
-  reports = services_at(world, hour(end))
+  world = each(World(seed), World.slow(seed))
+  end = world.hour(each(random_hour(seed), last_hour))
+  reports = services_at(world, end)
   expect reports.map(report => report.service) == world.records.services
   for report in reports {
     expect report.history == model_history(world, report.service, end)
-    expect report.usage == model_usage(world, report.service, hour(end))
+    expect report.usage == model_usage(world, report.service, end)
   }
 }
 
 test "the ledger has each failure once, with the model's payer" (seed: u64) {
-  world = World(seed)
-  now = hour(random_hour(seed))
+  world = each(World(seed), World.slow(seed))
+  now = world.hour(random_hour(seed))
   failed = world.counts.filter(each => each.bad > 0 and each.hour < now)
   expect ledger(world.catalog(), now).map(charge => (charge.count, charge.payer))
     == failed.map(each => (each, model_payer(world, each, now)))
 }
 
 test "budgets and exemptions add up to the window's failures" (seed: u64) {
-  var world = World(seed)
-  for edit service in world.records.services { service.policy.window_days = 1 }
+  var world = each(World(seed), World.slow(seed))
+  for edit service in world.records.services { service.policy.window_days = world.pace }
 
   for at in Int(seed % 7)..last_hour by 7 {
-    start = hour(at - 24)
-    spent = services_at(world, hour(at)).sum(report => Int(report.usage.spent))
-    exempt = ledger(world.catalog(), hour(at))
+    (start, now) = (world.hour(at - 24), world.hour(at))
+    spent = services_at(world, now).sum(report => Int(report.usage.spent))
+    exempt = ledger(world.catalog(), now)
       .filter(charge => charge.payer is :exemption(_) and charge.count.hour >= start)
       .sum(charge => charge.count.bad)
-    failed = world.counts.filter(each => start <= each.hour < hour(at)).sum(each => each.bad)
+    failed = world.counts.filter(each => start <= each.hour < now).sum(each => each.bad)
     expect spent + exempt == failed
   }
 }
@@ -154,8 +154,8 @@ fn World.known_at(take self, now: Moment) -> World {
 }
 
 test "later records and the order of the records change nothing" (seed: u64) {
-  world = World(seed)
-  now = hour(random_hour(seed))
+  world = each(World(seed), World.slow(seed))
+  now = world.hour(random_hour(seed))
   var other = world.known_at(now), rng = random.new(seed)
   rng.shuffle(edit other.counts)
   rng.shuffle(edit other.records.services)
@@ -168,7 +168,7 @@ test "later records and the order of the records change nothing" (seed: u64) {
 
 // A service's first count stays, since its coverage is measured from there.
 test "losing the data of hours without failures never improves a standing" (seed: u64) {
-  world = World(seed)
+  world = each(World(seed), World.slow(seed))
   var patchy = copy world, rng = random.new(seed), seen = Set<Text>()
   patchy.counts.retain(each => {
     is_first = not seen.has(each.service)
@@ -176,7 +176,7 @@ test "losing the data of hours without failures never improves a standing" (seed
     is_first or each.bad > 0 or rng.below(8) > 0
   })
 
-  now = hour(random_hour(seed))
+  now = world.hour(random_hour(seed))
   whole = services_at(world, now)
   for at, report in services_at(patchy, now) {
     expect report.standing.severity >= whole[at].standing.severity
@@ -184,8 +184,9 @@ test "losing the data of hours without failures never improves a standing" (seed
 }
 
 test "the earliest thaw comes true in the best case, and no worse future beats it" (seed: u64) {
-  now = 10 + Int(seed % 70)
-  var past = World(seed).known_at(hour(now)), rng = random.new(seed)
+  whole = each(World(seed), World.slow(seed))
+  now = (10 + Int(seed % 70)) * whole.pace
+  var past = whole.known_at(hour(now)), rng = random.new(seed)
   for edit task in past.records.tasks {
     task.done_at = min(task.done_at else hour(now) + 1s, hour(now) + 1s)
   }
@@ -197,7 +198,7 @@ test "the earliest thaw comes true in the best case, and no worse future beats i
     expect thaw.hourly_good == max(recent.map(each => each.good).max() else 0, 1)
 
     var best = copy past, worse = copy past
-    for future in now..now + 48 {
+    for future in now..now + 48 * whole.pace {
       best.counts.push(count(report.service.name, future, thaw.hourly_good, 0))
       if rng.below(10) > 0 {
         good = thaw.hourly_good - rng.below(thaw.hourly_good / 4 + 1)
@@ -233,4 +234,25 @@ test "the random worlds reach the cases that matter" {
   }
 
   expect thaws >= 30 and held_by_tasks >= 3 and moved >= 20 and exempt >= 20
+}
+
+test "the slow worlds reach long windows, and charges that move after weeks" {
+  var thaws = 0, moved_late = 0
+  for seed in 0..50 {
+    world = World.slow(u64(seed))
+    for report in services_at(world, world.hour(70)) {
+      if report.service.policy.window_days > 28 and report.standing != :frozen {
+        thaws += report.history.count(each => each.standing == :frozen)
+      }
+    }
+
+    if world.pace <= 21 { continue }
+    moved_late += world.counts.count(each => {
+      each.bad > 0
+        and model_payer(world, each, each.hour + 7 * 24h)
+          != model_payer(world, each, each.hour + 21 * 24h)
+    })
+  }
+
+  expect thaws >= 10 and moved_late >= 10
 }

@@ -3,7 +3,7 @@ import random { Rng }
 import ./budget { Policy, Target, Threshold }
 import ./catalog { Catalog }
 import ./helpers { count, hour }
-import ./records { Count, Exemption, Finding, Incident, Records, Service, Task }
+import ./records { Count, Exemption, Finding, Hour, Incident, Records, Service, Task }
 
 pub const last_hour = 90
 
@@ -11,7 +11,11 @@ const names: List<Text> = ["api", "db", "web"]
 const targets: List<Target> = [80, 90, 97.5]
 const thresholds: List<Threshold> = [1, 25, 50, 50, 75, 90, 100]
 
-pub data World { records: Records, counts: List<Count> }
+// `pace` is how many times slower than usual things happen.
+pub data World { records: Records, counts: List<Count>, pace: Int = 1 }
+
+// A usual world's hour, at this one's pace.
+pub fn World.hour(self, number: Int) -> Hour { hour(number * @pace) }
 
 pub fn World.catalog(self) -> Catalog { Catalog(@records, @counts) }
 
@@ -28,6 +32,40 @@ pub fn World.new(seed: u64) -> World {
 
   World { records, counts }
 }
+
+// A world that's spread over weeks or months, with windows of up to 90 days and decisions that come
+// as late. It has no more counts than a usual one, which keeps the model quick.
+pub fn World.slow(seed: u64) -> World {
+  var rng = random.new(~seed)
+  pace = 2 + rng.below(44)
+  var world = World { ..World(seed), pace }
+  for edit each in world.counts { each.hour = slowed(each.hour, pace) }
+  for edit service in world.records.services {
+    service.policy.window_days *= pace
+    service.policy.min_coverage = max(service.policy.min_coverage / pace, 1)
+  }
+
+  for edit incident in world.records.incidents {
+    incident.from = slowed(incident.from, pace)
+    if incident.until is some(until) { incident.until = slowed(until, pace) }
+    for edit finding in incident.findings { finding.found_at = slowed(finding.found_at, pace) }
+  }
+
+  for edit exemption in world.records.exemptions {
+    exemption.from = slowed(exemption.from, pace)
+    exemption.until = slowed(exemption.until, pace)
+    exemption.granted_at = slowed(exemption.granted_at, pace)
+  }
+
+  for edit task in world.records.tasks {
+    task.opened_at = slowed(task.opened_at, pace)
+    task.done_at = task.done_at.map(at => slowed(at, pace))
+  }
+
+  world
+}
+
+fn slowed(at: Moment, pace: Int) -> Moment { hour(0) + (at - hour(0)) * pace }
 
 fn pick<T: Copy>(edit rng: Rng, choices: [T]) -> T { choices[rng.below(choices.size)] }
 
