@@ -11,19 +11,22 @@ pub data Charge { count: Count, payer: Payer, incident: Name? }
 // refund.
 pub data Posting { at: Moment, hour: Hour, failures: Int }
 
-// The charges as they stand at `now`, by service and then by hour.
+// The charges, by service and then by hour. Like a Report, they're as of the last whole hour.
 pub fn ledger(catalog: Catalog, now: Moment) -> List<Charge> {
+  spec hour = now.round_down(1h)
+
   // No failure is left out, and none is charged twice.
   claim result.map(charge => charge.count)
     == catalog.accounts.values()
       .flat_map(account => account.counts)
-      .filter(count => count.bad > 0 and count.hour + 1h <= now)
-  claim every charge in result { is_justified(catalog, charge, now) }
+      .filter(count => count.bad > 0 and count.hour + 1h <= hour)
+  claim every charge in result { is_justified(catalog, charge, hour) }
 
+  at = now.round_down(1h)
   counts = catalog.accounts.values().flat_map(account => account.counts)
   counts
-    .filter(count => count.bad > 0 and count.hour + 1h <= now)
-    .map(count => charge_for(catalog, count, now))
+    .filter(count => count.bad > 0 and count.hour + 1h <= at)
+    .map(count => charge_for(catalog, count, at))
 }
 
 // Whether records that were known at `now` allow this payer.

@@ -30,6 +30,12 @@ test "each finding moves the charge, from when it's made" {
   expect ledger(catalog, hour(5))[0].incident == "I"
 }
 
+test "a decision takes effect at the next whole hour, as it does for the standings" {
+  catalog = outage([], [Exemption { ..exemption("E", "web", 2, 3, 5), granted_at: hour(5) + 10m }])
+  expect ledger(catalog, hour(5) + 20m)[0].payer == :budget("web")
+  expect payers(catalog, 6) == [:exemption("E")]
+}
+
 test "a period covers its first hour, and not the one that starts as it ends" {
   catalog = outage(
     [incident("I", "web", 0, 2, [("db", 5)]), incident("J", "web", 3, 4, [("db", 5)])],

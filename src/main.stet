@@ -42,8 +42,7 @@ fn Inputs.load(self) -> Catalog {
 }
 
 // The default is the clock and not the last count, so that stale counts show up as missing data.
-// It's rounded down so that all three commands describe the same moment.
-fn Inputs.now(self) -> Moment { (@at?.moment() else Clock.now()).round_down(1h) }
+fn Inputs.now(self) -> Moment { @at?.moment() else Clock.now() }
 
 fn run(command: Command) -> Text {
   match command {
