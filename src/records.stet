@@ -10,6 +10,12 @@ pub type Name = Text where not it.is_blank(), "can't be blank"
 // Counts are hourly, so a period that split an hour would need a guess at when its requests failed.
 pub type Hour = Moment where it.micros() % 3_600_000_000 == 0, "must be on the hour, in UTC"
 
+// For claims: a window that ends at `end`.
+pub spec data Span { end: Moment, length: Duration }
+
+// Whether an hour has started by the span's end, and not before its start.
+pub spec fn Span.has(self, hour: Moment) -> Bool { hour < @end and @end - hour <= @length }
+
 // The requests that a service handled in the hour that starts at `hour`.
 pub data Count { service: Name, hour: Hour, good: Tally, bad: Tally }
 
