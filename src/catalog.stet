@@ -1,4 +1,6 @@
 // The records and counts, checked against each other and filed by service.
+part proofs/catalog
+
 import ./records {
   Count, Exemption, Finding, Hour, Incident, Name, Records, Service, Task, format_time,
 }
@@ -18,6 +20,41 @@ pub data Account {
 
 // Every service that a record names has an account here.
 pub type Catalog { pub readonly accounts: Map<Text, Account> }
+  claim every _, account in @accounts { account.is_in_order() }
+
+// The accounts, before they've been sorted and checked.
+type Draft { accounts: Map<Text, Account> }
+
+// No hour is counted twice, and the last finding is the latest.
+pub spec fn Account.is_in_order(self) -> Bool {
+  every j in 0..@counts.size {
+    every i in 0..j { @counts[i].hour < @counts[j].hour }
+  }
+    and every j in 0..@blames.size {
+      every i in 0..j { @blames[i].found_at <= @blames[j].found_at }
+    }
+}
+
+// Whether it has all the records and counts that name its service, and no others.
+pub spec fn Account.is_complete(self, records: Records, counts: [Count]) -> Bool {
+  name = @service.name
+  is_permutation(@blames, records.incidents.flat_map(each => blames_on(each, name)))
+    and is_permutation(@exemptions, records.exemptions.filter(each => each.service == name))
+    and is_permutation(@tasks, records.tasks.filter(each => each.service == name))
+    and is_permutation(@counts, counts.filter(each => each.service == name))
+}
+
+pub spec fn blames_on(incident: Incident, name: Str) -> [Blame] {
+  Incident { id, service, from, until, findings } = incident
+  if service != name { return [] }
+  findings.map(each => Blame {
+    incident: id,
+    from,
+    until,
+    at_fault: each.at_fault,
+    found_at: each.found_at,
+  })
+}
 
 pub type Kind = service | incident | exemption | task
 
@@ -40,34 +77,69 @@ pub fn Problem.message(self) -> Text {
 }
 
 pub fn Catalog.new(records: Records, take counts: List<Count>) -> Catalog {
-  check_unique(:service, records.services.map(service => service.name[..]))
-  check_unique(:incident, records.incidents.map(incident => incident.id[..]))
-  check_unique(:exemption, records.exemptions.map(exemption => exemption.id[..]))
-  check_unique(:task, records.tasks.map(task => task.id[..]))
-
-  services = records.services.sorted_by(service => service.name[..])
-  var catalog = Catalog {
-    accounts: Map.of(services, service => (service.name, Account { service })),
+  // Nothing is lost, repeated or given to another service.
+  claim if succeeds {
+    every service in records.services { result.accounts.get(service.name)?.service == service }
   }
 
-  for incident in records.incidents { catalog.add_incident(incident) }
-  for exemption in records.exemptions { catalog.add_exemption(exemption) }
+  claim if succeeds {
+    every name, account in result.accounts {
+      account.service.name == name
+        and records.services.has(account.service)
+        and account.is_complete(records, old counts)
+    }
+  }
 
-  incident_ids = Set.of(records.incidents.map(incident => incident.id))
-  for task in records.tasks { catalog.add_task(task, incident_ids) }
+  claim if succeeds {
+    every count in old counts { result.accounts.has(count.service) }
+  }
 
-  for count in take counts {
-    edit account = catalog.accounts.get(count.service) else fail unknown_service(count.service)
+  Records { services, incidents, exemptions, tasks } = records
+  check_unique(:service, services.map(service => service.name[..]))
+  check_unique(:incident, incidents.map(incident => incident.id[..]))
+  check_unique(:exemption, exemptions.map(exemption => exemption.id[..]))
+  check_unique(:task, tasks.map(task => task.id[..]))
+
+  var draft = Draft(services)
+  for at, incident in incidents {
+    invariant is_filed(draft.accounts, services, incidents[..at], [], [], [])
+
+    draft.add_incident(incident)
+  }
+
+  for at, exemption in exemptions {
+    invariant is_filed(draft.accounts, services, incidents, exemptions[..at], [], [])
+
+    draft.add_exemption(exemption)
+  }
+
+  incident_ids = Set.of(incidents.map(incident => incident.id))
+  for at, task in tasks {
+    invariant is_filed(draft.accounts, services, incidents, exemptions, tasks[..at], [])
+
+    draft.add_task(task, incident_ids)
+  }
+
+  for at, count in take counts {
+    invariant is_filed(draft.accounts, services, incidents, exemptions, tasks, (old counts)[..at])
+    invariant every each in (old counts)[..at] { draft.accounts.has(each.service) }
+
+    edit account = draft.accounts.get(count.service) else fail unknown_service(count.service)
     account.counts.push(count)
   }
 
-  for _, edit account in catalog.accounts {
-    account.sort()
-    account.check_counts()
-    account.check_blames()
+  for _, edit account in draft.accounts { account.put_in_order() }
+
+  Catalog { accounts: draft.accounts }
+}
+
+fn Draft.new(services: [Service]) -> Draft {
+  claim if services.all_distinct(service => service.name) {
+    is_filed(result.accounts, services, [], [], [], [])
   }
 
-  catalog
+  by_name = services.sorted_by(service => service.name[..])
+  Draft { accounts: Map.of(by_name, service => (service.name, Account { service })) }
 }
 
 // `name` has to be one of this catalog's services.
@@ -78,6 +150,8 @@ pub fn Catalog.account(self, name: Str) -> read Account {
 fn unknown_service(name: Str) -> Problem { :unknown(:service, name) }
 
 fn check_unique(kind: Kind, ids: [Str]) {
+  claim if succeeds { ids.all_distinct(id => id) }
+
   var seen = Set<Text>()
   for id in ids {
     if seen.has(id) { fail Problem.duplicate(kind, id) }
@@ -85,7 +159,18 @@ fn check_unique(kind: Kind, ids: [Str]) {
   }
 }
 
-fn Catalog.add_incident(edit self, incident: Incident) {
+fn Draft.add_incident(edit self, incident: Incident) {
+  claim if succeeds {
+    every name: Text {
+      match ((old @accounts).get(name), @accounts.get(name)) {
+        (some(before), some(after)) => after == Account { ..before, blames: after.blames }
+          and after.blames == before.blames + blames_on(incident, name)
+        (none, none) => true
+        else => false
+      }
+    }
+  }
+
   Incident { id, service, from, until, findings } = incident
   if until is some(end) and end <= from { fail Problem.out_of_order(:incident, id) }
   for finding in findings {
@@ -94,19 +179,22 @@ fn Catalog.add_incident(edit self, incident: Incident) {
   }
 
   edit account = @accounts.get(service) else fail unknown_service(service)
-  for Finding { at_fault, found_at } in findings {
+  spec earlier = account.blames
+  for at, Finding { at_fault, found_at } in findings {
+    invariant account.blames == earlier + blames_on(incident, service)[..at]
+
     account.blames.push(Blame { incident: id, from, until, at_fault, found_at })
   }
 }
 
-fn Catalog.add_exemption(edit self, exemption: Exemption) {
+fn Draft.add_exemption(edit self, exemption: Exemption) {
   if exemption.until <= exemption.from { fail Problem.out_of_order(:exemption, exemption.id) }
 
   edit account = @accounts.get(exemption.service) else fail unknown_service(exemption.service)
   account.exemptions.push(exemption)
 }
 
-fn Catalog.add_task(edit self, task: Task, incident_ids: Set<Name>) {
+fn Draft.add_task(edit self, task: Task, incident_ids: Set<Name>) {
   // Such a task would never be open, so a mistyped date would let a freeze lift.
   if task.done_at is some(done) and done < task.opened_at {
     fail Problem.out_of_order(:task, task.id)
@@ -118,18 +206,30 @@ fn Catalog.add_task(edit self, task: Task, incident_ids: Set<Name>) {
   account.tasks.push(task)
 }
 
-fn Account.sort(edit self) {
+fn Account.put_in_order(edit self) {
+  claim if succeeds { @is_in_order() }
+  claim @service == old @service
+  claim is_permutation(@counts, old @counts) and is_permutation(@blames, old @blames)
+  claim is_permutation(@exemptions, old @exemptions) and is_permutation(@tasks, old @tasks)
+
   @counts.sort_by(count => count.hour)
   @blames.sort_by(blame => (blame.found_at, blame.incident[..]))
   @exemptions.sort_by(exemption => (exemption.granted_at, exemption.id[..]))
   @tasks.sort_by(task => (task.opened_at, task.id[..]))
+  @check_counts()
+  @check_blames()
 }
 
 // A second count for an hour might be a repeat or a correction, and adding it could charge the same
 // requests twice.
 fn Account.check_counts(self) {
-  for same_hour in @counts.chunks_by(count => count.hour) {
-    if same_hour is [first, _, ..] { fail Problem.duplicate_count(first.service, first.hour) }
+  claim succeeds == every at in 1..@counts.size { @counts[at - 1].hour != @counts[at].hour }
+
+  for at in 1..@counts.size {
+    count = @counts[at]
+    if count.hour == @counts[at - 1].hour {
+      fail Problem.duplicate_count(count.service, count.hour)
+    }
   }
 }
 

@@ -51,12 +51,18 @@ pub spec fn is_justified(catalog: Catalog, charge: Charge, now: Moment) -> Bool 
   }
 }
 
-// A service answers for the failures that a finding blames on it, and for its own that no finding
-// covers.
+// A service answers for the failures that the latest finding blames on it, and for its own that no
+// finding covers.
 pub spec fn is_answerable(catalog: Catalog, name: Str, count: Count, now: Moment) -> Bool {
   failing = catalog.accounts.get(count.service) else return false
   if failing.blames.any(blame => is_found(blame, count, now)) {
-    failing.blames.any(blame => is_found(blame, count, now) and blame.at_fault == name)
+    failing.blames.any(blame => {
+      is_found(blame, count, now)
+        and blame.at_fault == name
+        and not failing.blames.any(
+          other => is_found(other, count, now) and other.found_at > blame.found_at
+        )
+    })
   } else {
     name == count.service
   }
