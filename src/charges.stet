@@ -11,7 +11,7 @@ pub data Charge { count: Count, payer: Payer, incident: Name? }
 
 // A change to what a budget has spent in `hour`. It takes effect at `at`, and is negative for a
 // refund.
-pub data Posting { at: Moment, hour: Hour, failures: Int }
+pub data Posting { at: Moment, hour: Hour, failures: Int } where hour + 1h <= at
 
 // The charges, by service and then by hour. Like a Report, they're as of the last whole hour.
 pub fn ledger(catalog: Catalog, now: Moment) -> List<Charge> {
@@ -110,6 +110,12 @@ pub spec fn posted(list: [Posting], span: Span) -> Int {
   list.sum(each => if span.has(each.hour) and each.at <= span.end { each.failures } else { 0 })
 }
 
+pub spec fn are_in_order(list: [Posting]) -> Bool {
+  every j in 0..list.size {
+    every i in 0..j { list[i].at <= list[j].at }
+  }
+}
+
 // The latest finding says which service is at fault. That service pays, unless it has an exemption.
 fn charge_for(catalog: Catalog, count: Count, now: Moment) -> Charge {
   claim result.count == count and is_justified(catalog, result, now)
@@ -137,6 +143,8 @@ pub fn postings(catalog: Catalog) -> Map<Text, List<Posting>> {
   claim every name, list in result {
     every span: Span { posted(list, span) == owed(catalog, name, span) }
   }
+
+  claim every _, list in result { are_in_order(list) }
 
   var by_budget = Map.of(catalog.accounts.keys(), name => (name, List<Posting>()))
   spec var done = 0

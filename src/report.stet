@@ -41,6 +41,7 @@ pub fn Report.new(catalog: Catalog, now: Moment) -> Report {
 }
 
 fn report_service(account: Account, postings: [Posting], at: Hour) -> ServiceReport {
+  proved require account.is_in_order() and charges.are_in_order(postings)
   claim if account.service.policy.is_overspent(result.usage) { result.standing == :frozen }
 
   track = replay(account, postings, at)
