@@ -1,5 +1,5 @@
 // Replays one service hour by hour. Each hour is judged when it ends, on what was known then.
-part proofs/replay
+part proofs/replay, proofs/history
 
 import ./budget { Policy, Tally, Usage }
 import ./catalog { Account }
@@ -21,6 +21,8 @@ pub type Track {
 }
   claim @standing == (@history.last()?.standing else :caution)
   claim if @policy.is_overspent(@window.usage) { @standing == :frozen }
+  claim if @window.usage.hours_with_data == 0 { @standing != :normal }
+  claim every at in 1..@history.size { @history[at - 1].standing != @history[at].standing }
   claim every at in 1..@history.size {
     if @history[at - 1].standing == :frozen { is_earned_thaw(@policy, @tasks, @history[at]) }
   }
@@ -59,6 +61,16 @@ pub spec fn watched_hours(counts: [Count], span: Span) -> Int {
   max(min(span.end - first.hour, span.length), 0s) / 1h
 }
 
+// Whether the history takes the step at `hour` that these figures and the service's tasks call for.
+pub spec fn is_judged(history: [Change], account: Account, usage: Usage, hour: Hour) -> Bool {
+  before = last_standing(history.filter(change => change.at < hour))
+  after = last_standing(history.filter(change => change.at <= hour))
+  has_open_tasks = account.tasks.any(task => task.holds_freeze(hour))
+  after == before.due(account.service.policy, usage, has_open_tasks)
+}
+
+pub spec fn last_standing(history: [Change]) -> Standing { history.last()?.standing else :caution }
+
 // Returns the service as it stands at `end`. `postings` are its budget's, in order of time.
 pub fn replay(account: Account, postings: [Posting], end: Hour) -> Track {
   proved require account.is_in_order() and are_in_order(postings)
@@ -68,31 +80,46 @@ pub fn replay(account: Account, postings: [Posting], end: Hour) -> Track {
     change.at <= end and is_true_usage(change.usage, account, postings, change.at)
   }
 
+  // No hour escapes the rules, even among those that the loop skips.
+  claim every hour: Hour {
+    every usage: Usage {
+      if hour <= end and is_true_usage(usage, account, postings, hour) {
+        is_judged(result.history, account, usage, hour)
+      }
+    }
+  }
+
   policy = account.service.policy
   var track = Track { policy, tasks: account.tasks, window: Window(policy.window_days) }
   var pending = Pending { counts: account.counts, postings }
   var next = pending.next_hour()
   spec var clock: Hour = first_hour
   proof at_start(track.window, pending, account, postings)
+  proof judged_at_start(track, account, postings)
   while next is some(now) and now <= end {
     invariant track.policy == policy and track.tasks == account.tasks
     invariant clock <= end and shows(track.window, account, postings, clock)
     invariant pending.is_after(account, postings, clock)
     invariant is_next(next, track.window, pending, clock)
+    invariant is_judged_until(track.history, account, postings, clock)
     invariant every change in track.history {
       change.at <= clock and is_true_usage(change.usage, account, postings, change.at)
     }
 
-    spec before = track.window
+    spec before = track
     spec waiting = pending
     spec start: Hour = now - 1h
-    proof skip(before, pending, account, postings, next, clock, start)
+    proof skip(track.window, pending, account, postings, next, clock, start)
+    proof skipped_are_judged(track, pending, account, postings, next, clock, start)
     good = pending.take_good(now)
     due = pending.take_postings(now)
     track.end_hour(now, good, due)
     proof taken(waiting, pending, account, postings, start, now, good, due)
-    proof step(before, track.window, account, postings, start, now, good, due)
+    proof step(before.window, track.window, account, postings, start, now, good, due)
     proof usage_is_true(track.window, account, postings, now)
+    proof one_more_judged(
+      before.history, track.history, account, postings, track.window.usage, start, now,
+    )
     spec clock = now
 
     // Skipping the empty stretches keeps a date far in the past or future from costing time.
@@ -100,6 +127,7 @@ pub fn replay(account: Account, postings: [Posting], end: Hour) -> Track {
   }
 
   proof skip(track.window, pending, account, postings, next, clock, end)
+  proof skipped_are_judged(track, pending, account, postings, next, clock, end)
   proof usage_is_true(track.window, account, postings, end)
   track
 }
@@ -107,9 +135,7 @@ pub fn replay(account: Account, postings: [Posting], end: Hour) -> Track {
 fn Track.end_hour(edit self, now: Hour, good: Tally?, postings: [Posting]) {
   claim @policy == old @policy and @tasks == old @tasks
   claim has_rolled(old @window, @window, now, good, postings)
-  claim every change in @history {
-    (old @history).has(change) or (change.at == now and change.usage == @window.usage)
-  }
+  claim has_judged(old @history, @history, @policy, @tasks, @window.usage, now)
 
   roll(edit @window, now, good, postings)
   standing = @standing.next(@policy, @window.usage, @tasks.any(task => task.holds_freeze(now)))

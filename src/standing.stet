@@ -23,8 +23,26 @@ fn applies(obstacle: Obstacle, policy: Policy, usage: Usage, has_open_tasks: Boo
   }
 }
 
+// The rules of README.md in exact arithmetic, with none of the code's helpers.
+pub spec fn Standing.due(self, policy: Policy, usage: Usage, has_open_tasks: Bool) -> Standing {
+  // Both are in millionths of a request.
+  spent = usage.spent * 1_000_000
+  allowance = (usage.good + usage.spent) * (1_000_000 - policy.target.units)
+  is_covered = usage.hours_with_data > 0
+    and usage.hours_with_data * 100 >= usage.hours_watched * policy.min_coverage
+  may_thaw = spent * 100 < allowance * policy.exit_below
+    and is_covered
+    and usage.has_latest_hour
+    and not has_open_tasks
+
+  if spent > allowance or (self == :frozen and not may_thaw) { return :frozen }
+  if spent * 100 > allowance * policy.caution_above or not is_covered { return :caution }
+  if usage.has_latest_hour { :normal } else { self }
+}
+
 // The standing at the end of an hour, given the one before it.
 pub fn Standing.next(self, policy: Policy, usage: Usage, has_open_tasks: Bool) -> Standing {
+  claim result == @due(policy, usage, has_open_tasks)
   claim if self != :frozen { (result == :frozen) == policy.is_overspent(usage) }
   claim if self == :frozen {
     (result != :frozen)
