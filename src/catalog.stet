@@ -20,7 +20,7 @@ pub data Account {
 
 // Every service that a record names has an account here.
 pub type Catalog { pub readonly accounts: Map<Text, Account> }
-  claim every _, account in @accounts { account.is_in_order() }
+  claim every name, account in @accounts { account.service.name == name and account.is_in_order() }
 
 // The accounts, before they've been sorted and checked.
 type Draft { accounts: Map<Text, Account> }
@@ -83,10 +83,8 @@ pub fn Catalog.new(records: Records, take counts: List<Count>) -> Catalog {
   }
 
   claim if succeeds {
-    every name, account in result.accounts {
-      account.service.name == name
-        and records.services.has(account.service)
-        and account.is_complete(records, old counts)
+    every _, account in result.accounts {
+      records.services.has(account.service) and account.is_complete(records, old counts)
     }
   }
 
@@ -128,6 +126,8 @@ pub fn Catalog.new(records: Records, take counts: List<Count>) -> Catalog {
     account.counts.push(count)
   }
 
+  // Without this step, the proof takes a long search.
+  prove every _, account in draft.accounts { account.is_complete(records, old counts) }
   for _, edit account in draft.accounts { account.put_in_order() }
 
   Catalog { accounts: draft.accounts }

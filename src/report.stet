@@ -1,9 +1,9 @@
 // The library's main call, which gives every team's standing at one time.
 import ./budget { Usage }
 import ./catalog { Account, Catalog }
-import ./charges { Posting }
-import ./records { Hour, Name, Service }
-import ./replay { Change, replay }
+import ./charges { Posting, are_in_order, owed, posted }
+import ./records { Hour, Name, Service, Span }
+import ./replay { Change, is_judged, is_true_usage, last_standing, matches_counts, replay }
 import ./standing { Standing }
 import ./thaw { Thaw }
 
@@ -25,23 +25,107 @@ pub data ServiceReport {
   thaw: Thaw?,  // none unless the service is frozen
 }
 
+// Whether the counts and the ledger give these figures, for the window that ends at `end`.
+pub spec fn is_on_record(usage: Usage, catalog: Catalog, account: Account, end: Hour) -> Bool {
+  span = Span { end, length: account.service.policy.window_days * 24h }
+  matches_counts(usage, account.counts, span)
+    and usage.spent == owed(catalog, account.service.name, span)
+}
+
+// Whether all its figures are on record, and it has followed the rules at every hour up to `at`.
+pub spec fn ServiceReport.is_right(self, catalog: Catalog, at: Hour) -> Bool {
+  opaque
+  account = catalog.accounts.get(@service.name) else return false
+  @service == account.service
+    and @standing == last_standing(@history)
+    and is_on_record(@usage, catalog, account, at)
+    and every change in @history {
+      change.at <= at and is_on_record(change.usage, catalog, account, change.at)
+    }
+    and every hour: Hour {
+      every usage: Usage {
+        if hour <= at and is_on_record(usage, catalog, account, hour) {
+          is_judged(@history, account, usage, hour)
+        }
+      }
+    }
+}
+
+// A team stands where its worst service does, and thaws with its last.
+pub spec fn TeamReport.sums_up_services(self) -> Bool {
+  opaque
+  (@standing == :frozen) == @services.any(each => each.standing == :frozen)
+    and (@standing == :normal) == @services.all(each => each.standing == :normal)
+    and (@earliest_thaw is none or @services.any(each => each.thaw?.earliest == @earliest_thaw))
+    and every each in @services {
+      if each.thaw is some(thaw) { @earliest_thaw is some(last) and thaw.earliest <= last }
+    }
+}
+
 // Reports on the last whole hour before `now`. Nothing that's dated after that hour affects it.
 pub fn Report.new(catalog: Catalog, now: Moment) -> Report {
-  at: Hour = now.round_down(1h)
-  postings = charges.postings(catalog)
-  var by_team = Map<Name, List<ServiceReport>>()
-  for name, account in catalog.accounts {
-    by_team.get_or_insert(account.service.team, [])
-      .push(report_service(account, postings[name], at))
+  claim result.at == now.round_down(1h)
+  claim every team in result.teams { team.sums_up_services() }
+  claim every team in result.teams {
+    every each in team.services {
+      each.service.team == team.name and each.is_right(catalog, result.at)
+    }
   }
 
-  var teams = by_team.map((name, services) => report_team(name, services))
+  // No service is left out, and no team is split in two, either of which could hide a freeze.
+  claim every _, account in catalog.accounts {
+    result.teams.any(team => team.services.any(each => each.service == account.service))
+  }
+
+  claim result.teams.all_distinct(team => team.name)
+
+  at: Hour = now.round_down(1h)
+  var teams = services_by_team(catalog, at).map((name, services) => report_team(name, services))
   teams.sort_by(team => team.name[..])
   Report { at, teams }
 }
 
-fn report_service(account: Account, postings: [Posting], at: Hour) -> ServiceReport {
-  proved require account.is_in_order() and charges.are_in_order(postings)
+fn services_by_team(catalog: Catalog, at: Hour) -> Map<Name, List<ServiceReport>> {
+  claim are_grouped(result, catalog, at)
+  claim every _, account in catalog.accounts { is_listed(result, account.service) }
+
+  postings = charges.postings(catalog)
+  var by_team = Map<Name, List<ServiceReport>>()
+  for name, account in catalog.accounts {
+    invariant are_grouped(by_team, catalog, at)
+    invariant every other, done in catalog.accounts {
+      _rest.has(other) or is_listed(by_team, done.service)
+    }
+
+    report = report_service(proof_only(catalog), account, postings[name], at)
+    by_team.get_or_insert(account.service.team, []).push(report)
+  }
+
+  by_team
+}
+
+spec fn are_grouped(by_team: Map<Name, List<ServiceReport>>, catalog: Catalog, at: Hour) -> Bool {
+  every team, services in by_team {
+    every each in services { each.service.team == team and each.is_right(catalog, at) }
+  }
+}
+
+spec fn is_listed(by_team: Map<Name, List<ServiceReport>>, service: Service) -> Bool {
+  by_team.get(service.team) is some(services) and services.any(each => each.service == service)
+}
+
+fn report_service(
+  catalog: ProofOnly<Catalog>,
+  account: Account,
+  postings: [Posting],
+  at: Hour,
+) -> ServiceReport {
+  proved require catalog.accounts.get(account.service.name) == account and are_in_order(postings)
+  proved require every span: Span {
+    posted(postings, span) == owed(catalog, account.service.name, span)
+  }
+
+  claim result.service == account.service and result.is_right(catalog, at)
   claim if account.service.policy.is_overspent(result.usage) { result.standing == :frozen }
 
   track = replay(account, postings, at)
@@ -54,10 +138,8 @@ fn report_service(account: Account, postings: [Posting], at: Hour) -> ServiceRep
   }
 }
 
-// A team stands where its worst service does, and thaws with its last.
 fn report_team(name: Name, services: [ServiceReport]) -> TeamReport {
-  claim (result.standing == :frozen) == services.any(each => each.standing == :frozen)
-  claim (result.standing == :normal) == services.all(each => each.standing == :normal)
+  claim result.name == name and result.services == services and result.sums_up_services()
 
   worst = services.max_by(each => each.standing.severity) else panic("a team has a service")
   TeamReport {
