@@ -38,6 +38,7 @@ pub spec fn ServiceReport.is_right(self, catalog: Catalog, at: Hour) -> Bool {
   account = catalog.accounts.get(@service.name) else return false
   @service == account.service
     and @standing == last_standing(@history)
+    and (@thaw is not none) == (@standing == :frozen)
     and is_on_record(@usage, catalog, account, at)
     and every change in @history {
       change.at <= at and is_on_record(change.usage, catalog, account, change.at)
