@@ -77,6 +77,27 @@ test "findings about one hour that are made at the same time have to agree" {
   expect with_incidents([first, compatible]).accounts["web"].blames.size == 2
 }
 
+test "findings conflict exactly when their periods share an hour, whatever is filed between them" {
+  (from, other_from) = (each(0..4), each(0..4))
+  (until, other_until) = (from + each(1, 3), other_from + each(1, 3))
+  incidents: List<Incident> = [
+    incident("I", "web", from, until, [("db", 20)]),
+    incident("J", "web", 10, 11, [("db", 20)]),
+    incident("K", "web", other_from, other_until, [("web", 20)]),
+  ]
+
+  if max(from, other_from) < min(until, other_until) {
+    expect with_incidents(incidents) fails :conflicting_findings("I", "K")
+  } else {
+    expect with_incidents(incidents).accounts["web"].blames.size == 3
+  }
+}
+
+test "tasks that are opened together are filed by id" {
+  tasks: List<Task> = [task("C", "web", 1), task("A", "web", 2), task("B", "web", 2)]
+  expect with_tasks(each(tasks, tasks.reversed())).accounts["web"].tasks == tasks
+}
+
 test "a problem says what to mend" {
   expect Problem.duplicate_count("web", hour(5)).message()
     == "web has two counts for 2027-01-01T05:00:00Z"

@@ -55,6 +55,23 @@ test "of two exemptions, the first to be granted takes the charge" {
   expect payers(catalog, each(5, 6)) == [:exemption("B")]
 }
 
+test "of two exemptions that are granted together, the lower id takes the charge" {
+  both: List<Exemption> = [exemption("A", "web", 2, 3, 5), exemption("B", "web", 0, 9, 5)]
+  expect payers(outage([], each(both, both.reversed())), 5) == [:exemption("A")]
+}
+
+test "a charge names the incident whose finding decided it, even if it's exempt" {
+  incidents: List<Incident> = [
+    incident("H", "web", 0, 2, [("dns", 3), ("dns", 9)]),
+    incident("I", "web", 2, 3, [("db", 7)]),
+    incident("J", "web", 1, 4, [("dns", 5)]),
+  ]
+
+  catalog = outage(each(incidents, incidents.reversed()), [exemption("E", "db", 2, 3, 8)])
+  (at, named) = each((4, "none"), (5, "J"), (7, "I"), (9, "I"))
+  expect (ledger(catalog, hour(at))[0].incident else "none") == named
+}
+
 test "an exemption excuses only the service that's at fault" {
   catalog = outage(
     [incident("I", "web", 2, 3, [("db", 5)])],
