@@ -47,6 +47,19 @@ test "a service that has frozen before is given the start of the freeze that it'
     == "  web froze at {format_time(hour(froze))}. It has to:"
 }
 
+test "every open task is listed, however many there are" {
+  tasks = List.filled_by(200, number => task("T{number.zero_pad(3)}", "web", 32))
+  text =
+    ways_out(Records { services: [service("web")], tasks }, traffic("web", 0, 40, [(30, 300)]), 40)
+  expect text.lines()[3..203].join("\n")
+    == tasks.map(each => "    - finish {each.id}: {each.title}").join("\n")
+}
+
+test "a name in the ledger can't run as a spreadsheet's formula" {
+  charge = Charge { count: count("web", 0, 1, 2), payer: :exemption("=1+1"), incident: none }
+  expect ledger([charge]).contains("'=1+1")
+}
+
 test "rounding never makes overspending look as if it fits" {
   policy = Policy { target: 99.9 }
   expect usage_cells(policy, Usage { good: 999_000, spent: 1000 })[..3]
