@@ -120,7 +120,6 @@ pub fn Catalog.new(records: Records, take counts: List<Count>) -> Catalog {
 
   for at, count in take counts {
     invariant is_filed(draft.accounts, services, incidents, exemptions, tasks, (old counts)[..at])
-    invariant every each in (old counts)[..at] { draft.accounts.has(each.service) }
 
     edit account = draft.accounts.get(count.service) else fail unknown_service(count.service)
     account.counts.push(count)

@@ -93,6 +93,8 @@ pub fn replay(account: Account, postings: [Posting], end: Hour) -> Track {
   var track = Track { policy, tasks: account.tasks, window: Window(policy.window_days) }
   var pending = Pending { counts: account.counts, postings }
   var next = pending.next_hour()
+
+  // The proof follows the hour up to which the track is right.
   spec var clock: Hour = first_hour
   proof at_start(track.window, pending, account, postings)
   proof judged_at_start(track, account, postings)
@@ -150,9 +152,7 @@ fn roll(edit window: Window, now: Hour, good: Tally?, postings: [Posting]) {
   claim has_rolled(old window, window, now, good, postings)
 
   window.advance(good)
-  for at, posting in postings {
-    invariant has_rolled(old window, window, now, good, postings[..at])
-
+  for posting in postings {
     window.charge((now - posting.hour) / 1h - 1, posting.failures)
   }
 }

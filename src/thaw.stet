@@ -98,11 +98,11 @@ fn hours_to_recover(track: Track, hourly_good: Tally) -> Int {
 
   var window = copy track.window
   for hours in 1..=window.slots.size {
+    // The window has had only the best hours, and none of them was enough.
     invariant is_ahead(window, track.window, hours - 1, hourly_good)
-    invariant every fewer in 1..hours { stays_frozen(track, fewer, hourly_good) }
+      and every fewer in 1..hours { stays_frozen(track, fewer, hourly_good) }
 
     window.advance(hourly_good)
-    prove is_ahead(window, track.window, hours, hourly_good)
     proof ahead_is_best_case(window, track.window, hours, hourly_good)
     if Standing.frozen.next(track.policy, window.usage, false) != :frozen { return hours }
     proof no_future_beats_the_best(track, window.usage, hours, hourly_good)

@@ -47,6 +47,7 @@ spec fn owed_after(
   }
 }
 
+// Between two decision times, the payer doesn't change.
 proof fn payer_stays(
   catalog: Catalog,
   name: Str,
@@ -58,16 +59,6 @@ proof fn payer_stays(
   require are_decision_times(catalog, count, times), count.hour + 1h <= from <= to
   require every at in times { at <= from or to < at }
   claim pays(catalog, name, count, from) == pays(catalog, name, count, to)
-
-  failing = catalog.accounts[count.service]
-  prove every blame in failing.blames { is_found(blame, count, from) == is_found(blame, count, to) }
-  prove is_at_fault(catalog, name, count, from) == is_at_fault(catalog, name, count, to)
-  if is_at_fault(catalog, name, count, to) and catalog.accounts.get(name) is some(account) {
-    prove has_grants(times, account, count)
-    prove every each in account.exemptions {
-      is_excused(each, count, from) == is_excused(each, count, to)
-    }
-  }
 }
 
 // From its time on, a decision charges the new payer and refunds the one before.
@@ -82,6 +73,7 @@ proof fn next_decision(catalog: Catalog, count: Count, times: [Moment], done: In
           + if span.has(count.hour) and times[done] <= span.end { charge - refund } else { 0 }
     }
   } by {
+    // A span that ends before this decision still has the last one's payer.
     if done > 0 and times[done - 1] <= span.end < times[done] {
       payer_stays(catalog, name, count, times, times[done - 1], span.end)
     }
@@ -96,6 +88,7 @@ proof fn after_all_decisions(catalog: Catalog, count: Count, times: [Moment]) {
         == owed_for(catalog, name, count, span)
     }
   } by {
+    // The last decision stands for good.
     if times[times.size - 1] <= span.end {
       payer_stays(catalog, name, count, times, times[times.size - 1], span.end)
     }

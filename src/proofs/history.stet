@@ -39,11 +39,6 @@ proof fn empty_is_judged(track: Track, account: Account, postings: [Posting], ho
   claim is_judged_at(track.history, account, postings, hour)
 
   usage_is_true(track.window, account, postings, hour)
-  prove track.window.usage.good == track.window.good_in(track.window.slots.size)
-  prove track.window.usage.good == 0
-  prove track.history.filter(change => change.at < hour) == track.history
-  prove track.history.filter(change => change.at <= hour) == track.history
-  prove is_judged(track.history, account, track.window.usage, hour)
 }
 
 proof fn judged_at_start(track: Track, account: Account, postings: [Posting]) {
@@ -51,8 +46,6 @@ proof fn judged_at_start(track: Track, account: Account, postings: [Posting]) {
     track.window.is_empty(),
     track.history.is_empty()
   claim is_judged_until(track.history, account, postings, first_hour)
-
-  empty_is_judged(track, account, postings, first_hour)
 }
 
 proof fn skipped_are_judged(

@@ -1,10 +1,13 @@
 // Why the replay's window always holds the right hours.
 part of replay
 
+const longest_window = 65_535 * 24  // in hours
+
+// The earliest hour that a Moment can hold, so nothing has been counted or posted by then.
 const first_hour: Hour = Moment.from_seconds(-576_460_752_303).round_up(1h)
 
 spec fn last_hours(hours: Int, end: Hour) -> Span {
-  Span { end, length: min(max(hours, 0), 2_000_000) * 1h }
+  Span { end, length: min(max(hours, 0), longest_window) * 1h }
 }
 
 // The window is right at `clock`, and so is each shorter one, which is what will be left of it
@@ -46,13 +49,14 @@ spec fn is_next(next: Moment?, window: Window, pending: Pending, clock: Hour) ->
   }
 }
 
+// Whether `after` is `before` with one more hour, and with the postings that are due.
 spec fn has_rolled(before: Window, after: Window, now: Hour, good: Tally?, due: [Posting]) -> Bool {
   watched = before.usage.hours_watched
   after.slots.size == before.slots.size
     and after.usage.has_latest_hour == (good is not none)
     and after.usage.hours_watched
       == if good is none and watched == 0 { 0 } else { min(watched + 1, after.slots.size) }
-    and every hours in 1..=min(after.slots.size, 2_000_000) {
+    and every hours in 1..=min(after.slots.size, longest_window) {
       after.good_in(hours) == before.good_in(hours - 1) + (good else 0)
         and after.data_in(hours) == before.data_in(hours - 1) + Int(good is not none)
         and after.spent_in(hours)
@@ -97,10 +101,9 @@ proof fn at_start(window: Window, pending: Pending, account: Account, postings: 
   claim pending.is_after(account, postings, first_hour) and pending.is_idle_until(first_hour)
 
   prove window.is_empty()
-  prove every count in account.counts { first_hour <= count.hour }
-  prove every posting in postings { first_hour <= posting.hour < posting.at }
 }
 
+// The window stays right until the next hour that the loop visits.
 proof fn skip(
   window: Window,
   pending: Pending,
@@ -118,12 +121,7 @@ proof fn skip(
   claim shows(window, account, postings, later)
   claim pending.is_after(account, postings, later)
 
-  if clock < later {
-    prove window.is_empty() and pending.is_idle_until(later)
-    prove every count in account.counts { count.hour < clock or later <= count.hour }
-    prove every posting in postings { posting.at <= clock or later < posting.at }
-    stays_empty(window, account, postings, clock, later)
-  }
+  if clock < later { stays_empty(window, account, postings, clock, later) }
 }
 
 proof fn stays_empty(
@@ -141,14 +139,9 @@ proof fn stays_empty(
   require every posting in postings { posting.at <= clock or later < posting.at }
   claim shows(window, account, postings, later)
 
-  prove window.data_in(window.slots.size) == 0
-  prove counted_hours(account.counts, last_hours(window.slots.size, clock)) == 0
-  prove every count in account.counts { not last_hours(window.slots.size, clock).has(count.hour) }
   prove every hours in 0..=window.slots.size {
     good_requests(account.counts, last_hours(hours, later)) == 0
       and counted_hours(account.counts, last_hours(hours, later)) == 0
-  } by {
-    prove every count in account.counts { not last_hours(hours, later).has(count.hour) }
   }
 
   prove every hours in 0..=window.slots.size {
@@ -156,16 +149,12 @@ proof fn stays_empty(
   } by {
     overlap = max(hours - (later - clock) / 1h, 0)
     prove window.spent_in(overlap) == 0
-    prove every posting in postings {
-      if posting.at <= clock {
-        last_hours(hours, later).has(posting.hour) == last_hours(overlap, clock).has(posting.hour)
-      }
-    }
 
     prove posted(postings, last_hours(hours, later)) == posted(postings, last_hours(overlap, clock))
   }
 }
 
+// What the loop takes from the pending lists is just what arrives in that hour.
 proof fn taken(
   before: Pending,
   after: Pending,
@@ -190,11 +179,9 @@ proof fn taken(
   prove every count in account.counts { (count.hour < now) == (count.hour <= start) }
   done = postings.size - before.postings.size
   prove postings == postings[..done] + due + after.postings
-  prove postings[..done].filter(posting => start < posting.at <= now).is_empty()
-  prove after.postings.filter(posting => start < posting.at <= now).is_empty()
-  prove due.filter(posting => start < posting.at <= now) == due
 }
 
+// A window that was right an hour ago is right again once it has rolled.
 proof fn step(
   before: Window,
   after: Window,
@@ -258,6 +245,4 @@ proof fn usage_is_true(window: Window, account: Account, postings: [Posting], cl
 
   hours = window.slots.size
   prove window.usage.good == window.good_in(hours)
-  prove window.usage.spent == window.spent_in(hours)
-  prove window.usage.hours_with_data == window.data_in(hours)
 }

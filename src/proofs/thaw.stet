@@ -18,9 +18,7 @@ proof fn ahead_is_best_case(later: Window, window: Window, hours: Int, hourly_go
   require later.usage.has_latest_hour, later.usage.hours_watched <= later.slots.size
   claim is_best_case(later.usage, window, hours, hourly_good)
 
-  prove later.usage.good == later.good_in(later.slots.size)
   prove later.usage.spent == later.spent_in(later.slots.size)
-  prove later.usage.hours_with_data == later.data_in(later.slots.size)
 }
 
 proof fn no_future_beats_the_best(track: Track, best: Usage, hours: Int, hourly_good: Int) {
@@ -46,6 +44,4 @@ proof fn worse_never_recovers(policy: Policy, best: Usage, worse: Usage) {
   claim if worse.spent * 100_000_000 < (worse.good + worse.spent) * rate {
     best.spent * 100_000_000 < (best.good + best.spent) * rate
   }
-
-  prove 0 <= rate <= 100_000_000
 }
