@@ -74,28 +74,42 @@ pub fn frozen_teams(records_json: Str, counts_csv: Str, now: Moment) -> List<Tex
 ```
 
 A `Report` also has each service's figures, history and thaw. `charges.ledger(catalog, now)` gives
-the charges.
+the charges. Both are as of the last whole hour.
 
 ## How sure it is
-**Proved**
-- The ledger lists each of the catalog's counts with failures once, when its hour has ended, with one
-  payer. That's the service itself if no finding covers the hour, or else one that a finding blames,
-  or a recorded exemption of that service for that hour. A budget never pays for an hour that it's
-  exempt from. No finding or exemption is used before it's made.
-- A service whose window is below its target is frozen, and a team is frozen exactly when one of its
-  services is.
-- Each thaw in a service's history has figures that are past the exit threshold, with enough data,
-  and no required task open. Given such figures and no open task, the freeze does lift.
-- The window's totals are the sums of its hours. An hour without data adds no good requests, and
-  figures that lack the latest hour never improve a standing.
+**Proved,** for any records and counts that `Catalog` accepts
+- Each service is filed with all the counts, findings, exemptions and tasks that name it, and no
+  others. No hour is counted twice.
+- The ledger lists each count with failures once, when its hour has ended, with one payer. That's
+  the service that the latest finding blames, or with no finding the one that had them, or a recorded
+  exemption of that service for that hour. A budget never pays for an hour that it's exempt from. No
+  finding or exemption is used before it's made.
+- The budgets agree with the ledger. What a service has spent, in a `Report` and in each change of
+  its history, is just the failures in its window that the ledger charged to it at that time. That
+  holds for a window of any length, however late a finding or an exemption comes.
+- Its good requests and its hours with data are just those of its counts in that window. So an hour
+  without data earns nothing, and it never improves a standing.
+- At every hour, a service's standing is the one that [the rules](#the-rules) give for those figures.
+  So a service that's below its target is frozen, and a freeze lifts exactly when spending is past the
+  exit threshold, there's enough data, and no required task is open.
+- Every service is reported, under its own team. A team stands where its worst service does, and its
+  earliest thaw is the last of theirs.
+- The forecast of a thaw assumes the best hour of the whole window that it's given. If every hour is
+  that good and the tasks get done, the freeze lifts at the earliest thaw. Less traffic, more failures
+  or gaps in the data can't lift it sooner, while no charge is refunded.
 
-**Only tested,** by examples, and against a slow model on random records
-- That no count or task is lost in filing, that the latest finding is the one that wins, and that
-  services are grouped in the right teams.
-- That the replay puts each count and each moved charge in the right window at the right hour, so
-  that the figures above are the true ones and the budgets agree with the ledger.
-- That later records, and the order of the records, change nothing.
-- That the earliest thaw comes true in the best case, and that no worse future beats it.
+The proofs begin after the files have been parsed, and stop at the `Report` and the ledger, before
+they're printed. They cover calls that return: overflow and a refund of more than was charged are
+checked at run time, and would stop the program.
 
-Reading the files, refusing inconsistent records and printing are tested by examples alone. A year of
-counts for 100 services takes about a second, and under 250 MB.
+**Only tested**
+- Against a slow model, on random records that span days or months, with windows of up to 90 days:
+  that later records and the order of the records change nothing, and that a `Report` gives the
+  forecast the service's current window and time.
+- By examples: which of several exemptions is charged, which incident a charge names, which steps
+  the way out of a freeze lists, and the order of teams and services.
+- Also by examples: that consistent records are accepted and inconsistent ones refused, reading the
+  files, all that's printed, and the exit codes.
+
+The claims stand beside the code, and their lemmas are in src/proofs/. A year of counts for 100
+services takes about a second, and under 250 MB.
