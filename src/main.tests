@@ -119,3 +119,12 @@ test "a missing file or a wrong option exits with 2" with scenarios {
     expect run_command("standing records.json counts.csv --at soon").exit_code == 2
   })
 }
+
+test "a time that can't be replayed or printed is refused" with scenarios {
+  with_demo(() => {
+    hour = each("+020237-04-25T10:00:00Z", "-000005-01-01T00:00:00Z", "0000-01-01T00:00:00+05:00")
+    write_file("counts.csv", "service,hour,good,bad\nsearch,{hour},1,5\n")
+    expect run_command("history records.json counts.csv")
+      == refusal(1, "counts.csv: hour: must be in the years 0 to 9999, in UTC, on line 2")
+  })
+}
