@@ -64,10 +64,10 @@ Only src/main.stet reads files or the clock. From a module beside it:
 
 ```stet
 import ./catalog { Catalog }
-import ./records
+import ./records { Time }
 import ./report { Report }
 
-pub fn frozen_teams(records_json: Str, counts_csv: Str, now: Moment) -> List<Text> {
+pub fn frozen_teams(records_json: Str, counts_csv: Str, now: Time) -> List<Text> {
   catalog = Catalog(records.parse_records(records_json), records.parse_counts(counts_csv))
   Report(catalog, now).teams.filter(team => team.standing == :frozen).map(team => team.name)
 }

@@ -10,6 +10,16 @@ pub type Name = Text where not it.is_blank(), "can't be blank"
 // Counts are hourly, so a period that split an hour would need a guess at when its requests failed.
 pub type Hour = Moment where it.micros() % 3_600_000_000 == 0, "must be on the hour, in UTC"
 
+// A time that the replay stops at. A Moment reaches further, but there it would print wrongly, and
+// at its very ends it has no next hour.
+pub type Time = Moment where is_printable(it), "must be in the years 0 to 9999, in UTC"
+pub type CountedHour = Hour where is_printable(it), "must be in the years 0 to 9999, in UTC"
+
+const year_0 = Moment.from_seconds(-62_167_219_200)
+const year_10_000 = Moment.from_seconds(253_402_300_800)
+
+fn is_printable(moment: Moment) -> Bool { year_0 <= moment < year_10_000 }
+
 // For claims: a window that ends at `end`.
 pub spec data Span { end: Moment, length: Duration }
 
@@ -17,7 +27,7 @@ pub spec data Span { end: Moment, length: Duration }
 pub spec fn Span.has(self, hour: Moment) -> Bool { hour < @end and @end - hour <= @length }
 
 // The requests that a service handled in the hour that starts at `hour`.
-pub data Count { service: Name, hour: Hour, good: Tally, bad: Tally }
+pub data Count { service: Name, hour: CountedHour, good: Tally, bad: Tally }
 
 pub data Service { name: Name, team: Name, policy: Policy }
 
@@ -31,7 +41,7 @@ pub data Incident {
 }
 
 // A decision on whose fault an incident was.
-pub data Finding { at_fault: Name, found_at: Moment }
+pub data Finding { at_fault: Name, found_at: Time }
 
 // Excuses a service's budget from the failures of a period.
 pub data Exemption {
@@ -39,7 +49,7 @@ pub data Exemption {
   service: Name,
   from: Hour,
   until: Hour,
-  granted_at: Moment,
+  granted_at: Time,
   reason: Name,
 }
 

@@ -2,7 +2,7 @@
 import ./budget { Usage }
 import ./catalog { Account, Catalog }
 import ./charges { Posting, are_in_order, owed, posted }
-import ./records { Hour, Name, Service, Span }
+import ./records { Hour, Name, Service, Span, Time }
 import ./replay { Change, is_judged, is_true_usage, last_standing, matches_counts, replay }
 import ./standing { Standing }
 import ./thaw { Thaw }
@@ -64,7 +64,7 @@ pub spec fn TeamReport.sums_up_services(self) -> Bool {
 }
 
 // Reports on the last whole hour before `now`. Nothing that's dated after that hour affects it.
-pub fn Report.new(catalog: Catalog, now: Moment) -> Report {
+pub fn Report.new(catalog: Catalog, now: Time) -> Report {
   claim result.at == now.round_down(1h)
   claim every team in result.teams { team.sums_up_services() }
   claim every team in result.teams {
