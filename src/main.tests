@@ -128,3 +128,11 @@ test "a time that can't be replayed or printed is refused" with scenarios {
       == refusal(1, "counts.csv: hour: must be in the years 0 to 9999, in UTC, on line 2")
   })
 }
+
+test "a stray space can't hide a team's freeze" with scenarios {
+  with_demo(() => {
+    write_file("records.json", demo_records.replace(`"platform"`, `"shop "`))
+    expect run_command("standing records.json counts.csv --at 2027-01-07T00:00:00Z")
+      == refusal(1, "services checkout and database spell one team's name in different ways")
+  })
+}
