@@ -1,6 +1,7 @@
 // The records and counts, checked against each other and filed by service.
 part proofs/catalog
 
+import unicode
 import ./records {
   Count, Exemption, Finding, Hour, Incident, Name, Records, Service, Task, format_time,
 }
@@ -56,6 +57,14 @@ pub spec fn blames_on(incident: Incident, name: Str) -> [Blame] {
   })
 }
 
+pub spec fn has_one_spelling_per_team(services: [Service]) -> Bool {
+  every a in services {
+    every b in services {
+      a.team == b.team or unicode.name_key(a.team) != unicode.name_key(b.team)
+    }
+  }
+}
+
 pub type Kind = service | incident | exemption | task
 
 pub type Problem =
@@ -91,6 +100,9 @@ pub fn Catalog.new(records: Records, take counts: List<Count>) -> Catalog {
   claim if succeeds {
     every count in old counts { result.accounts.has(count.service) }
   }
+
+  // No team goes by two spellings, one of which could look free to ship while the other is frozen.
+  claim if succeeds { has_one_spelling_per_team(records.services) }
 
   Records { services, incidents, exemptions, tasks } = records
   check_unique(:service, services.map(service => service.name[..]))
