@@ -28,6 +28,7 @@
 - Good requests in an exempt hour still count. Failures that are moved or exempt earn their service no allowance.
 - A task holds the freeze of the service that it names, wherever its incident's charge goes. An open task never starts a freeze.
 - The whole input is refused, even for a record dated after the report, if it has an unknown JSON field, a repeated name or id, two counts for one service and hour, a name that isn't recorded, an empty period, a finding before its incident, a task done before it was opened, or findings made at the same time that blame different services for the same failures.
+- It's also refused if two teams' names differ only in case, in spaces at either end, or in how an accent is typed.
 - A count's `hour`, a `found_at`, a `granted_at` and the time of a `Report` are in the years 0 to 9999, in UTC.
 - A target is above 0 and below 100, with up to four decimal places. A window is 1 to 65,535 days.
 - The printed allowance is rounded down and the share used is rounded up, to a tenth. Decisions use exact values. A thaw after the year 9999 is printed as that year's last moment.

@@ -73,6 +73,7 @@ pub type Problem =
   | duplicate_count(Text, Moment)
   | out_of_order(Kind, Text)
   | conflicting_findings(Text, Text)
+  | two_team_spellings(Text, Text)
 
 pub fn Problem.message(self) -> Text {
   match self {
@@ -82,6 +83,8 @@ pub fn Problem.message(self) -> Text {
     :out_of_order(kind, id) => "the times of {kind.name} {id} are out of order"
     :conflicting_findings(first, second) =>
       "findings of {first} and {second} blame different services for one hour, at the same time"
+    :two_team_spellings(first, second) =>
+      "services {first} and {second} spell one team's name in different ways"
   }
 }
 
@@ -109,6 +112,7 @@ pub fn Catalog.new(records: Records, take counts: List<Count>) -> Catalog {
   check_unique(:incident, incidents.map(incident => incident.id[..]))
   check_unique(:exemption, exemptions.map(exemption => exemption.id[..]))
   check_unique(:task, tasks.map(task => task.id[..]))
+  check_teams(services)
 
   var draft = Draft(services)
   for at, incident in incidents {
@@ -167,6 +171,25 @@ fn check_unique(kind: Kind, ids: [Str]) {
   for id in ids {
     if seen.has(id) { fail Problem.duplicate(kind, id) }
     seen.add(id)
+  }
+}
+
+// There's no list of teams to look a name up in, so a slip would otherwise make a new team.
+fn check_teams(services: [Service]) {
+  claim succeeds == has_one_spelling_per_team(services)
+
+  var firsts = Map<Text, Service>()
+  for at, service in services {
+    invariant every key, first in firsts {
+      services.has(first) and unicode.name_key(first.team) == key
+    }
+
+    invariant every each in services[..at] {
+      firsts.get(unicode.name_key(each.team))?.team == each.team
+    }
+
+    first = firsts.get_or_insert(unicode.name_key(service.team), service)
+    if first.team != service.team { fail Problem.two_team_spellings(first.name, service.name) }
   }
 }
 

@@ -40,6 +40,14 @@ test "names and ids are unique" {
   expect with_tasks([task("T", "web", 0), task("T", "db", 0)]) fails :duplicate(:task, "T")
 }
 
+test "a team's name has one spelling" {
+  services: List<Service> = [service("a", "café"), service("b", "cafe"), service("c", "café")]
+  expect Catalog(Records { services }, []).accounts.size == 3
+
+  other = service("d", each("Café", " café", "café\u{a0}", "cafe\u{301}"))
+  expect Catalog(Records { services: services + [other] }, []) fails :two_team_spellings("a", "d")
+}
+
 test "whatever a record names has to exist" {
   expect Catalog(web_and_db(), [count("x", 0, 1, 1)]) fails :unknown(:service, "x")
   expect with_incidents([incident("I", "x", 0, 1, [])]) fails :unknown(:service, "x")
