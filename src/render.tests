@@ -47,6 +47,17 @@ test "a service that has frozen before is given the start of the freeze that it'
     == "  web froze at {format_time(hour(froze))}. It has to:"
 }
 
+test "a new service isn't asked for counts from before it began" {
+  records = Records { services: [service("web", window_days: 28)] }
+  expect ways_out(records, [count("web", 0, 100, 20), count("web", 2, 1000, 0)], 3) == """
+    Team shop: frozen until 2027-01-01T10:00:00Z at the earliest
+      web froze at 2027-01-01T01:00:00Z. It has to:
+        - have counts for 90% of its window's hours, from its first count on
+        It could thaw at 2027-01-01T10:00:00Z, with no more failures and 1,000 good requests an hour.
+
+    """
+}
+
 test "every open task is listed, however many there are" {
   tasks = List.filled_by(200, number => task("T{number.zero_pad(3)}", "web", 32))
   text =
