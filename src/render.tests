@@ -1,5 +1,5 @@
 import ./catalog { Catalog }
-import ./helpers { count, hour, service, task, traffic }
+import ./helpers { count, hour, incident, service, task, traffic }
 import ./records { Count, Records, Service }
 
 // The lines below the table.
@@ -56,6 +56,32 @@ test "a new service isn't asked for counts from before it began" {
         It could thaw at 2027-01-01T10:00:00Z, with no more failures and 1,000 good requests an hour.
 
     """
+}
+
+test "at any age, a freeze lifts just when the coverage that was asked for is reached" {
+  (days, first, gap) = (each(1, 3), each(0, 30, 110), each(15, 40, 100))
+  records = Records {
+    services: [service("web"), service("db", window_days: days)],
+    incidents: [incident("I", "web", 0, 1, [("db", 1)])],
+  }
+
+  // db is frozen by a moved charge, and may have had no count yet. Its counts resume at `now`.
+  now = if first > 100 { first } else { first + gap }
+  var counts = [count("web", 0, 0, 1)] + traffic("db", now, now + 100)
+  if first < now { counts.push(count("db", first, 0, 0)) }
+
+  text = ways_out(records, counts, now)
+  asks_for_whole_window = text.contains("90% of its window's hours\n")
+  expect asks_for_whole_window
+    != text.contains("90% of its window's hours, from its first count on\n")
+
+  catalog = Catalog(records, counts)
+  for end in now + 1..now + 100 {
+    start = if asks_for_whole_window { end - days * 24 } else { max(end - days * 24, first) }
+    counted = counts.count(each => each.service == "db" and hour(start) <= each.hour < hour(end))
+    db = Report(catalog, hour(end)).teams[0].services[0]
+    expect (db.standing != :frozen) == (counted * 100 >= (end - start) * 90)
+  }
 }
 
 test "every open task is listed, however many there are" {
