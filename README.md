@@ -38,6 +38,8 @@ A service's **requests** are its good ones and the failures charged to it, over 
 - **caution** if it has spent more than `caution_above`, or has less than `min_coverage`.
 - **normal** otherwise, except that an hour without a count never improves a standing.
 
+Coverage leaves out the hours before a service's first count.
+
 A team stands where its worst service does. An hour's failures are charged to the service that the
 latest finding blames, or with no finding to the one that had them. If that service has an exemption
 for the hour, they're charged to the exemption instead. [NOTES.md](NOTES.md) has the finer points.

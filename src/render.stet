@@ -105,7 +105,7 @@ fn thaw_lines(report: ServiceReport, thaw: Thaw) -> List<Text> {
   for obstacle in thaw.obstacles {
     steps: List<Text> = match obstacle {
       :spending => ["bring its spending below {policy.exit_below}% of its allowance"]
-      :coverage => ["have counts for {policy.min_coverage}% of its window's hours"]
+      :coverage => [coverage_step(policy, report.usage)]
       :latest_hour => ["have a count for the latest hour"]
       :tasks => thaw.open_tasks.map(task => task_step(task))
     }
@@ -118,6 +118,12 @@ fn thaw_lines(report: ServiceReport, thaw: Thaw) -> List<Text> {
       + "{thaw.hourly_good.with_noun("good request", "good requests")} an hour."
   )
   lines
+}
+
+fn coverage_step(policy: Policy, usage: Usage) -> Text {
+  is_new = usage.hours_watched < policy.window_days * 24
+  start = if is_new { ", from its first count on" } else { "" }
+  "have counts for {policy.min_coverage}% of its window's hours{start}"
 }
 
 fn task_step(task: Task) -> Text {
