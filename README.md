@@ -81,7 +81,7 @@ the charges. Both are as of the last whole hour.
 ## How sure it is
 **Proved,** for any records and counts that `Catalog` accepts
 - Each service is filed with all the counts, findings, exemptions and tasks that name it, and no
-  others. No hour is counted twice.
+  others. None is skipped for naming an unknown service. No hour is counted twice.
 - The ledger lists each count with failures once, when its hour has ended, with one payer. That's
   the service that the latest finding blames, or with no finding the one that had them, or a recorded
   exemption of that service for that hour. A budget never pays for an hour that it's exempt from. No

@@ -57,6 +57,10 @@ pub spec fn blames_on(incident: Incident, name: Str) -> [Blame] {
   })
 }
 
+pub spec fn has_service(records: Records, name: Str) -> Bool {
+  records.services.any(service => service.name == name)
+}
+
 pub spec fn has_one_spelling_per_team(services: [Service]) -> Bool {
   every a in services {
     every b in services {
@@ -104,6 +108,13 @@ pub fn Catalog.new(records: Records, take counts: List<Count>) -> Catalog {
     every count in old counts { result.accounts.has(count.service) }
   }
 
+  // A record whose service is misspelled is never just skipped.
+  claim if succeeds {
+    every each in records.incidents { has_service(records, each.service) }
+      and every each in records.exemptions { has_service(records, each.service) }
+      and every each in records.tasks { has_service(records, each.service) }
+  }
+
   // No team goes by two spellings, one of which could look free to ship while the other is frozen.
   claim if succeeds { has_one_spelling_per_team(records.services) }
 
@@ -117,12 +128,14 @@ pub fn Catalog.new(records: Records, take counts: List<Count>) -> Catalog {
   var draft = Draft(services)
   for at, incident in incidents {
     invariant is_filed(draft.accounts, services, incidents[..at], [], [], [])
+    invariant every each in incidents[..at] { has_service(records, each.service) }
 
     draft.add_incident(incident)
   }
 
   for at, exemption in exemptions {
     invariant is_filed(draft.accounts, services, incidents, exemptions[..at], [], [])
+    invariant every each in exemptions[..at] { has_service(records, each.service) }
 
     draft.add_exemption(exemption)
   }
@@ -130,6 +143,7 @@ pub fn Catalog.new(records: Records, take counts: List<Count>) -> Catalog {
   incident_ids = Set.of(incidents.map(incident => incident.id))
   for at, task in tasks {
     invariant is_filed(draft.accounts, services, incidents, exemptions, tasks[..at], [])
+    invariant every each in tasks[..at] { has_service(records, each.service) }
 
     draft.add_task(task, incident_ids)
   }
@@ -194,6 +208,7 @@ fn check_teams(services: [Service]) {
 }
 
 fn Draft.add_incident(edit self, incident: Incident) {
+  claim if succeeds { (old @accounts).has(incident.service) }
   claim if succeeds {
     every name: Text {
       match ((old @accounts).get(name), @accounts.get(name)) {
