@@ -5,6 +5,16 @@
 - **May a freeze lift if nobody recorded a follow-up task?** Here it may. Only required tasks that have been opened hold it.
 - **How much missing data is too much?** The spec only says that it's no success. Here a freeze also needs counts for the latest hour and for 90% of the window, or switching off the monitoring would wait it out. Each service can set that share.
 - **What is "possible" for the earliest thaw?** With unlimited traffic it would always be the next hour. Here no future hour is better than the best one in the window.
+- **Will the counts always go back to the start?** Here they have to. With only the last two windows of counts, a service that an open task keeps frozen is reported as normal, with no warning. The alternative is to record a starting standing, or to refuse tasks and incidents that are older than the counts.
+- **Are the hours before a service's first count missing data?** Here they aren't. A dependency that was frozen for a month with no counts thaws on one good request, but needs 605 hours of counts if it had a single one before. The alternative is a start date for each service, or always the whole window, which would hold a new service for 25 days.
+- **Is a row of 0 good and 0 bad data?** Here it is. If the monitoring fills its gaps with zeros, a window of them and one good request lift a freeze. Treating them as missing would keep a quiet service in caution, or frozen.
+- **Should an incident with no counts cost anything?** Here it doesn't. An outage that takes the monitoring down too leaves a service normal for up to a tenth of its window, which is 67 hours by default. It could bring caution instead.
+- **Should blame follow a chain?** Here it doesn't. If web's incident blames api, and api's blames db for the same hour, api pays for web's failures and can freeze. The alternative is that db pays for both.
+- **Should a finding count once the failures have left the dependency's window?** Here the first service is refunded and the ledger names the dependency, but its standing never feels the charge. The failures could age from the finding instead.
+- **Should tasks and exemptions follow a moved charge?** Here they don't. The dependency can thaw while the incident has a required task open under the other service, and pays even if that service was exempt.
+- **Does a later incident end one that has no `until`?** Here it doesn't. If nobody closes the first, its finding moves all of the service's later failures, even those of a new incident with no finding yet.
+- **Must the counts end with a line break?** Here they needn't, as CSV allows, so a file that's cut off inside a last `320` is read as 3 failures. Requiring one would catch that, though not a cut between rows.
+- **Do other projects need to import the library?** Here only modules in this project can, and `stet add` refuses it. The alternative is to lay it out as a package, with the command in a subfolder.
 
 ## Rules that must always hold
 1. Each failed request is charged to exactly one budget, or to a recorded exemption.

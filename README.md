@@ -61,6 +61,9 @@ starts. Leave out an hour that has no data. Records are JSON, as in
 window's hours. Times are RFC 3339. `hour`, `from` and `until` have to be on the hour in UTC, and a
 period stops just before its `until`.
 
+Supply every count since a service began, and not just its current window. Nothing is kept between
+runs, so a freeze is forgotten if the counts that started it are left out.
+
 ## The library
 Only src/main.stet reads files or the clock. From a module beside it:
 
@@ -95,7 +98,8 @@ the charges. Both are as of the last whole hour.
   So a service that's below its target is frozen, and a freeze lifts exactly when spending is past the
   exit threshold, there's enough data, and no required task is open.
 - Every service is reported, under its own team. A team stands where its worst service does, and its
-  earliest thaw is the last of theirs.
+  earliest thaw is the last of theirs. No two teams' names differ only in case, outer spaces or how an
+  accent is typed.
 - The forecast of a thaw assumes the best hour of the whole window that it's given. If every hour is
   that good and the tasks get done, the freeze lifts at the earliest thaw. Less traffic, more failures
   or gaps in the data can't lift it sooner, while no charge is refunded.
