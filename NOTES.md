@@ -1,20 +1,10 @@
 # Notes
 
 ## Open questions about the spec
-- **Does a late finding or exemption rewrite the past?** Here it doesn't. It moves the charge from the time of the decision, and a freeze that had already begun still has to be left in the usual way.
-- **May a freeze lift if nobody recorded a follow-up task?** Here it may. Only required tasks that have been opened hold it.
-- **How much missing data is too much?** The spec only says that it's no success. Here a freeze also needs counts for the latest hour and for 90% of the window, or switching off the monitoring would wait it out. Each service can set that share.
-- **What is "possible" for the earliest thaw?** With unlimited traffic it would always be the next hour. Here no future hour is better than the best one in the window.
 - **Will the counts always go back to the start?** Here they have to. With only the last two windows of counts, a service that an open task keeps frozen is reported as normal, with no warning. The alternative is to record a starting standing, or to refuse tasks and incidents that are older than the counts.
-- **Are the hours before a service's first count missing data?** Here they aren't. A dependency that was frozen for a month with no counts thaws on one good request, but needs 605 hours of counts if it had a single one before. The alternative is a start date for each service, or always the whole window, which would hold a new service for 25 days.
 - **Is a row of 0 good and 0 bad data?** Here it is. If the monitoring fills its gaps with zeros, a window of them and one good request lift a freeze. Treating them as missing would keep a quiet service in caution, or frozen.
 - **Should an incident with no counts cost anything?** Here it doesn't. An outage that takes the monitoring down too leaves a service normal for up to a tenth of its window, which is 67 hours by default. It could bring caution instead.
-- **Should blame follow a chain?** Here it doesn't. If web's incident blames api, and api's blames db for the same hour, api pays for web's failures and can freeze. The alternative is that db pays for both.
-- **Should a finding count once the failures have left the dependency's window?** Here the first service is refunded and the ledger names the dependency, but its standing never feels the charge. The failures could age from the finding instead.
-- **Should tasks and exemptions follow a moved charge?** Here they don't. The dependency can thaw while the incident has a required task open under the other service, and pays even if that service was exempt.
 - **Does a later incident end one that has no `until`?** Here it doesn't. If nobody closes the first, its finding moves all of the service's later failures, even those of a new incident with no finding yet.
-- **Must the counts end with a line break?** Here they needn't, as CSV allows, so a file that's cut off inside a last `320` is read as 3 failures. Requiring one would catch that, though not a cut between rows.
-- **Do other projects need to import the library?** Here only modules in this project can, and `stet add` refuses it. The alternative is to lay it out as a package, with the command in a subfolder.
 
 ## Rules that must always hold
 1. Each failed request is charged to exactly one budget, or to a recorded exemption.
@@ -27,19 +17,26 @@
 ## Other rules
 - Spending exactly the allowance meets the target, and doesn't freeze. Each threshold has to be passed, not just reached.
 - A bad enough hour goes straight from normal to frozen. The allowance comes from the requests so far, so a new service has little to spend.
-- A service starts in caution. Its coverage is measured from its first count, until that leaves the window.
+- A service starts in caution. Its coverage is measured from its first count, until that leaves the window. So a dependency that was frozen before it had any count can thaw on one good request.
+- A freeze lifts only with counts for the latest hour and for `min_coverage` of the window, so that switching off the monitoring can't wait it out.
 - A row of 0 good and 0 bad is a quiet hour, which counts as data. A window with no good requests never lifts a freeze.
 - Missing hours can bring on a freeze, since good hours leave the window and none replace them.
 - A count is taken as known when its hour ends, so one that's supplied late does change the replayed history.
 - A finding, an exemption or a task's opening or completion takes effect at the first whole hour at or after its time.
+- A late finding or exemption doesn't rewrite the past. It moves the charge from the time of the decision, and a freeze that had already begun has to be left in the usual way.
 - A finding moves all of the service's failures in the incident's hours. They age from when they failed, and add to the dependency's own.
-- Blame isn't passed along a chain of incidents. To move a charge again, or back, add a later finding. Any listed service can be blamed, and an outside vendor has to be listed as one.
+- If those hours have already left the dependency's window, the first service is still refunded and the ledger names the dependency, but its standing doesn't feel the charge.
+- Blame isn't passed along a chain of incidents: if web's blames api, and api's blames db, api pays for web's failures. To move a charge again, or back, add a later finding. Any listed service can be blamed, and an outside vendor has to be listed as one.
 - An exemption excuses one service's budget. If a finding moves the charge to a service with no exemption, that service pays. Of overlapping exemptions the first granted is charged, and then the lowest id.
 - Good requests in an exempt hour still count. Failures that are moved or exempt earn their service no allowance.
 - A task holds the freeze of the service that it names, wherever its incident's charge goes. An open task never starts a freeze.
+- Only required tasks that have been opened hold a freeze, so it can lift though nobody recorded one.
+- The earliest thaw assumes that no future hour is better than the best one in the window.
 - The whole input is refused, even for a record dated after the report, if it has an unknown JSON field, a repeated name or id, two counts for one service and hour, a name that isn't recorded, an empty period, a finding before its incident, a task done before it was opened, or findings made at the same time that blame different services for the same failures.
 - It's also refused if two teams' names differ only in case, in spaces at either end, or in how an accent is typed.
 - A count's `hour`, a `found_at`, a `granted_at` and the time of a `Report` are in the years 0 to 9999, in UTC.
 - A target is above 0 and below 100, with up to four decimal places. A window is 1 to 65,535 days.
 - The printed allowance is rounded down and the share used is rounded up, to a tenth. Decisions use exact values. A thaw after the year 9999 is printed as that year's last moment.
 - In the CSV from `charges`, a name that a spreadsheet would run as a formula gets a `'` in front.
+- The counts needn't end with a line break, so a file that's cut off inside its last number is read as it stands.
+- Only modules in this project can import the library.

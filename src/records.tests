@@ -16,6 +16,11 @@ test "counts are read by column name, in any time zone" {
     == [count("web", 2, 99, 1)]
 }
 
+test "the counts needn't end with a line break" {
+  expect parse_counts("service,hour,good,bad\nweb,2027-01-01T00:00:00Z,99,3")
+    == [count("web", 0, 99, 3)]
+}
+
 test "a count has to be whole, and for a whole hour" {
   expect counts_error("web,2027-01-01T00:30:00Z,1,1")
     == "hour: must be on the hour, in UTC, on line 2"

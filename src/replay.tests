@@ -99,6 +99,12 @@ test "a freeze can't be waited out with the monitoring off" {
   expect history(plain(), until_dark + traffic("web", 5000, 5030))[2] == (5022, :normal)
 }
 
+test "a dependency that was frozen before its first count can thaw on one good request" {
+  records = Records { ..plain(), incidents: [incident("I", "web", 30, 31, [("db", 40)])] }
+  expect history(records, outage() + [count("db", 800, 1, 0)], "db")[..2]
+    == [(40, :frozen), (801, :normal)]
+}
+
 test "a service with no counts is never normal" {
   expect history(plain(), outage(), "db").is_empty()
 }
