@@ -1,5 +1,7 @@
 // These tests run the real main on a simulated machine.
 import server/scenarios { CommandResult, run_command, write_file }
+import ./helpers { count }
+import ./records { Count, format_time }
 
 const demo_records: [u8] = embed "../demo/records.json"
 const demo_counts: [u8] = embed "../demo/counts.csv"
@@ -86,7 +88,7 @@ test "stale counts are reported as missing data" with scenarios {
 
 test "without --at, the report is for the clock's time" with scenarios {
   with_demo(() => {
-    now = records.format_time(Clock.now().round_down(1h))
+    now = format_time(Clock.now().round_down(1h))
     expect run_command("standing records.json counts.csv").stdout == run_demo("standing", now)
   })
 }
@@ -134,5 +136,70 @@ test "a stray space can't hide a team's freeze" with scenarios {
     write_file("records.json", demo_records.replace(`"platform"`, `"shop "`))
     expect run_command("standing records.json counts.csv --at 2027-01-07T00:00:00Z")
       == refusal(1, "services checkout and database spell one team's name in different ways")
+  })
+}
+
+// A service's JSON. It may fail one request in a hundred, over one day.
+fn service_json(name: Str, team: Str = "shop") -> Text {
+  `{"name": "` + name + `", "team": "` + team + `", "policy": {"target": 99, "window_days": 1}}`
+}
+
+// Writes both files. `more` is the JSON of the records' other lists.
+fn write_inputs(services: [Text], counts: [Count], more: Str = "") {
+  lists: Text = if more.is_empty() { "" } else { ", {more}" }
+  write_file("records.json", "\{\"services\": [{services.join(", ")}]{lists}}")
+  rows = counts.map(each => "{each.service},{format_time(each.hour)},{each.good},{each.bad}\n")
+  write_file("counts.csv", "service,hour,good,bad\n{rows.join("")}")
+}
+
+// A row for each of these hours, with no failures.
+fn steady(name: Str, from: Int, until: Int, good: Int) -> List<Count> {
+  List.filled_by(until - from, offset => count(name, from + offset, good, 0))
+}
+
+test "rows of zeros don't lift a freeze" with scenarios {
+  with_demo(() => {
+    write_inputs(
+      [service_json("web")],
+      [count("web", 0, 900, 100)] + steady("web", 1, 24, 0) + [count("web", 24, 1, 0)],
+    )
+    expect run_demo("standing", "2027-01-02T01:00:00Z") == """
+      Standings at 2027-01-02T01:00:00Z
+
+      team  service  standing  target  allowance  spent  used  hours with data
+      shop  web      frozen       99%        0.0      0  0.0%             1/24
+
+      Team shop: frozen until 2027-01-02T22:00:00Z at the earliest
+        web froze at 2027-01-01T01:00:00Z. It has to:
+          - have counts for 90% of its window's hours
+          It could thaw at 2027-01-02T22:00:00Z, with no more failures and 1 good request an hour.
+
+      """
+  })
+}
+
+test "a row of zeros isn't a service's first count" with scenarios {
+  with_demo(() => {
+    counts = steady("web", 0, 2, 0)
+      + [count("web", 2, 1000, 0), count("web", 3, 0, 0), count("web", 4, 1000, 0)]
+    write_inputs([service_json("web")], counts)
+    expect run_demo("history", "2027-01-01T05:00:00Z") == """
+      time                  service  standing  allowance  spent  used  hours with data
+      2027-01-01T03:00:00Z  web      normal         10.0      0  0.0%              1/1
+      2027-01-01T04:00:00Z  web      caution        10.0      0  0.0%              1/2
+
+      """
+  })
+}
+
+test "a row of zeros is checked like any other" with scenarios {
+  with_demo(() => {
+    write_inputs([service_json("web")], [count("web", 0, each(1000, 0), 0), count("web", 0, 0, 0)])
+    expect run_command("standing records.json counts.csv --at 2027-01-01T01:00:00Z")
+      == refusal(1, "web has two counts for 2027-01-01T00:00:00Z")
+
+    write_inputs([service_json("web")], [count("wbe", 0, 0, 0)])
+    expect run_command("standing records.json counts.csv")
+      == refusal(1, "service wbe is named, but isn't in the records")
   })
 }
