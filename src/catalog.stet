@@ -23,6 +23,11 @@ pub data Account {
 pub type Catalog { pub readonly accounts: Map<Text, Account> }
   claim every name, account in @accounts { account.service.name == name and account.is_in_order() }
 
+  // The replay takes each count for an hour with data.
+  claim every _, account in @accounts {
+    every count in account.counts { count.good > 0 or count.bad > 0 }
+  }
+
 // The accounts, before they've been sorted and checked.
 type Draft { accounts: Map<Text, Account> }
 

@@ -35,7 +35,7 @@ fn model_usage(world: World, service: Service, now: Moment) -> Usage {
   start = now - service.policy.window_days * 24h
   var usage = Usage {}
   for each in world.counts {
-    if each.hour >= now { continue }
+    if each.hour >= now or each.good + each.bad == 0 { continue }
     if each.service == service.name {
       usage.hours_watched = max(usage.hours_watched, (now - max(each.hour, start)) / 1h)
     }
@@ -164,6 +164,25 @@ test "later records and the order of the records change nothing" (seed: u64) {
   rng.shuffle(edit other.records.tasks)
   expect Report(other.catalog(), now) == Report(world.catalog(), now)
   expect ledger(other.catalog(), now) == ledger(world.catalog(), now)
+}
+
+test "rows with no requests change nothing, wherever they are" (seed: u64) {
+  var bare = each(World(seed), World.slow(seed))
+  bare.counts.retain(each => each.good + each.bad > 0)
+
+  // They go in the gaps, and before and after all the other rows.
+  var padded = copy bare, rng = random.new(seed)
+  counted = Set.of(bare.counts.map(each => (each.service, each.hour)))
+  for service in bare.records.services {
+    for at in -30..150 {
+      row = count(service.name, at * bare.pace, 0, 0)
+      if not counted.has((row.service, row.hour)) and rng.below(4) > 0 { padded.counts.push(row) }
+    }
+  }
+
+  now = bare.hour(random_hour(seed))
+  expect Report(padded.catalog(), now) == Report(bare.catalog(), now)
+  expect ledger(padded.catalog(), now) == ledger(bare.catalog(), now)
 }
 
 // A service's first count stays, since its coverage is measured from there.
