@@ -2,7 +2,6 @@
 
 ## Open questions about the spec
 - **Will the counts always go back to the start?** Here they have to. With only the last two windows of counts, a service that an open task keeps frozen is reported as normal, with no warning. The alternative is to record a starting standing, or to refuse tasks and incidents that are older than the counts.
-- **Is a row of 0 good and 0 bad data?** Here it is. If the monitoring fills its gaps with zeros, a window of them and one good request lift a freeze. Treating them as missing would keep a quiet service in caution, or frozen.
 - **Should an incident with no counts cost anything?** Here it doesn't. An outage that takes the monitoring down too leaves a service normal for up to a tenth of its window, which is 67 hours by default. It could bring caution instead.
 - **Does a later incident end one that has no `until`?** Here it doesn't. If nobody closes the first, its finding moves all of the service's later failures, even those of a new incident with no finding yet.
 
@@ -13,13 +12,15 @@
 4. An hour without data earns no allowance, and never improves a standing.
 5. A standing depends only on what was known at the time, and not on the order of the records.
 6. A freeze never lifts before the earliest thaw that was reported, unless a charge is moved or exempted, past counts are amended, or traffic beats the window's best hour.
+7. A row with no requests never changes a standing, a figure or a thaw.
 
 ## Other rules
 - Spending exactly the allowance meets the target, and doesn't freeze. Each threshold has to be passed, not just reached.
 - A bad enough hour goes straight from normal to frozen. The allowance comes from the requests so far, so a new service has little to spend.
 - A service starts in caution. Its coverage is measured from its first count, until that leaves the window. So a dependency that was frozen before it had any count can thaw on one good request.
 - A freeze lifts only with counts for the latest hour and for `min_coverage` of the window, so that switching off the monitoring can't wait it out.
-- A row of 0 good and 0 bad is a quiet hour, which counts as data. A window with no good requests never lifts a freeze.
+- A row of 0 good and 0 bad is still refused for a repeated hour or an unknown service.
+- A window with no good requests never lifts a freeze.
 - Missing hours can bring on a freeze, since good hours leave the window and none replace them.
 - A count is taken as known when its hour ends, so one that's supplied late does change the replayed history.
 - A finding, an exemption or a task's opening or completion takes effect at the first whole hour at or after its time.

@@ -38,7 +38,9 @@ A service's **requests** are its good ones and the failures charged to it, over 
 - **caution** if it has spent more than `caution_above`, or has less than `min_coverage`.
 - **normal** otherwise, except that an hour without a count never improves a standing.
 
-Coverage leaves out the hours before a service's first count.
+Coverage leaves out the hours before a service's first count. A row of 0 good and 0 bad is an hour
+without data, just as if it were left out, so it isn't a count or a first count in these rules. A
+service that's often idle needs a lower `min_coverage`.
 
 A team stands where its worst service does. An hour's failures are charged to the service that the
 latest finding blames, or with no finding to the one that had them. If that service has an exemption
@@ -84,7 +86,8 @@ the charges. Both are as of the last whole hour.
 ## How sure it is
 **Proved,** for any records and counts that `Catalog` accepts
 - Each service is filed with all the counts, findings, exemptions and tasks that name it, and no
-  others. None is skipped for naming an unknown service. No hour is counted twice.
+  others, except that no row of zeros is kept. None is skipped for naming an unknown service. No hour
+  is counted twice.
 - The ledger lists each count with failures once, when its hour has ended, with one payer. That's
   the service that the latest finding blames, or with no finding the one that had them, or a recorded
   exemption of that service for that hour. A budget never pays for an hour that it's exempt from. No

@@ -13,7 +13,7 @@ pub data Blame { incident: Name, from: Hour, until: Hour?, at_fault: Name, found
 // order of the input can't affect a result.
 pub data Account {
   service: Service,
-  counts: List<Count> = [],
+  counts: List<Count> = [],  // a catalog keeps only those with data
   blames: List<Blame> = [],
   exemptions: List<Exemption> = [],
   tasks: List<Task> = [],
@@ -41,14 +41,17 @@ pub spec fn Account.is_in_order(self) -> Bool {
     }
 }
 
-// Whether it has all the records and counts that name its service, and no others.
+// Whether it has all the records and counts that name its service, and no others, apart from rows
+// with no requests.
 pub spec fn Account.is_complete(self, records: Records, counts: [Count]) -> Bool {
   name = @service.name
   is_permutation(@blames, records.incidents.flat_map(each => blames_on(each, name)))
     and is_permutation(@exemptions, records.exemptions.filter(each => each.service == name))
     and is_permutation(@tasks, records.tasks.filter(each => each.service == name))
-    and is_permutation(@counts, counts.filter(each => each.service == name))
+    and is_permutation(with_data(@counts), with_data(counts.filter(each => each.service == name)))
 }
+
+pub spec fn with_data(counts: [Count]) -> [Count] { counts.filter(count => count.has_data()) }
 
 pub spec fn blames_on(incident: Incident, name: Str) -> [Blame] {
   Incident { id, service, from, until, findings } = incident
@@ -263,7 +266,9 @@ fn Draft.add_task(edit self, task: Task, incident_ids: Set<Name>) {
 fn Account.put_in_order(edit self) {
   claim if succeeds { @is_in_order() }
   claim @service == old @service
-  claim is_permutation(@counts, old @counts) and is_permutation(@blames, old @blames)
+  claim if succeeds { @counts.all(count => count.has_data()) }
+  claim is_permutation(with_data(@counts), with_data(old @counts))
+  claim is_permutation(@blames, old @blames)
   claim is_permutation(@exemptions, old @exemptions) and is_permutation(@tasks, old @tasks)
 
   @counts.sort_by(count => count.hour)
@@ -272,6 +277,9 @@ fn Account.put_in_order(edit self) {
   @tasks.sort_by(task => (task.opened_at, task.id[..]))
   @check_counts()
   @check_blames()
+
+  // This comes last, since a row with no requests can still repeat an hour.
+  @counts.retain(count => count.has_data())
 }
 
 // A second count for an hour might be a repeat or a correction, and adding it could charge the same

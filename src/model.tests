@@ -185,11 +185,12 @@ test "rows with no requests change nothing, wherever they are" (seed: u64) {
   expect ledger(padded.catalog(), now) == ledger(bare.catalog(), now)
 }
 
-// A service's first count stays, since its coverage is measured from there.
+// A service's first count with data stays, since its coverage is measured from there.
 test "losing the data of hours without failures never improves a standing" (seed: u64) {
   world = each(World(seed), World.slow(seed))
   var patchy = copy world, rng = random.new(seed), seen = Set<Text>()
   patchy.counts.retain(each => {
+    if each.good + each.bad == 0 { return true }
     is_first = not seen.has(each.service)
     seen.add(each.service)
     is_first or each.bad > 0 or rng.below(8) > 0

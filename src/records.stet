@@ -74,6 +74,13 @@ pub data Records {
 pub Count is csv.Csv
 pub Records is Json
 
+// Monitoring that's down may write zeros, so a row with no requests is an hour without data.
+pub fn Count.has_data(self) -> Bool {
+  claim result == (@good + @bad > 0)
+
+  @good > 0 or @bad > 0
+}
+
 pub fn Exemption.covers(self, hour: Moment) -> Bool { @from <= hour < @until }
 
 pub fn Task.holds_freeze(self, now: Moment) -> Bool {

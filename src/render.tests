@@ -68,7 +68,7 @@ test "at any age, a freeze lifts just when the coverage that was asked for is re
   // db is frozen by a moved charge, and may have had no count yet. Its counts resume at `now`.
   now = if first > 100 { first } else { first + gap }
   var counts = [count("web", 0, 0, 1)] + traffic("db", now, now + 100)
-  if first < now { counts.push(count("db", first, 0, 0)) }
+  if first < now { counts.push(count("db", first, 0, 1)) }
 
   text = ways_out(records, counts, now)
   asks_for_whole_window = text.contains("90% of its window's hours\n")

@@ -10,7 +10,7 @@ test "an hour stays for the length of the window" {
   expect window.is_empty()
 }
 
-test "hours before the first count aren't watched, and a quiet hour is data" {
+test "hours before the first count aren't watched, and one with no good requests is data" {
   var window = Window(1)
   hours: List<Tally?> = [none, none, 0, none, 5]
   for good in hours { window.advance(good) }
