@@ -203,3 +203,48 @@ test "a row of zeros is checked like any other" with scenarios {
       == refusal(1, "service wbe is named, but isn't in the records")
   })
 }
+
+test "counts that begin while a required task is open are refused" with scenarios {
+  with_demo(() => {
+    tasks = `
+      "tasks": [{"id": "T-1", "service": "web", "title": "Write the postmortem",
+        "opened_at": "2027-01-01T01:30:00Z", "done_at": "2027-01-01T02:30:00Z"}]
+      `
+    counts = steady("web", 0, 2, 0) + [count("web", 2, 1000, 1), count("web", 3, 1000, 0)]
+    write_inputs([service_json("web")], counts, tasks)
+
+    command = each("standing", "history", "charges")
+    at = each("2026-01-01T00:00:00Z", "2027-01-01T04:00:00Z")
+    expect run_command("{command} records.json counts.csv --at {at}") == refusal(
+      1,
+      "the counts begin at 2027-01-01T02:00:00Z, when required task T-1 was already open",
+    )
+  })
+}
+
+test "a task that's optional, done by then or opened with the counts is accepted" with scenarios {
+  with_demo(() => {
+    tasks = `
+      "tasks": [
+        {"id": "T-1", "service": "web", "title": "Mend it", "opened_at": "2027-01-01T00:00:00Z"},
+        {"id": "T-2", "service": "web", "title": "Mend it", "opened_at": "2026-12-31T19:00:00Z",
+          "done_at": "2027-01-01T00:00:00Z"},
+        {"id": "T-3", "service": "web", "title": "Mend it", "opened_at": "2026-12-31T19:00:00Z",
+          "required": false},
+        {"id": "T-4", "service": "api", "title": "Mend it", "opened_at": "2027-01-01T00:30:00Z"}
+      ]
+      `
+    counts = steady("web", 0, 2, 1000) + [count("web", 2, 1000, 1), count("api", 2, 500, 0)]
+    write_inputs([service_json("web"), service_json("api")], counts, tasks)
+    expect run_demo("standing", "2027-01-01T03:00:00Z") == """
+      Standings at 2027-01-01T03:00:00Z
+
+      team  service  standing  target  allowance  spent  used  hours with data
+      shop  api      normal       99%        5.0      0  0.0%              1/1
+      shop  web      normal       99%       30.0      1  3.4%              3/3
+
+      Team shop: normal
+
+      """
+  })
+}
