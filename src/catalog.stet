@@ -77,6 +77,16 @@ pub spec fn has_one_spelling_per_team(services: [Service]) -> Bool {
   }
 }
 
+// Whether a required task was already open at the start of the earliest hour with data.
+pub spec fn predates_counts(task: Task, counts: [Count]) -> Bool {
+  task.required and any first in counts {
+    first.has_data()
+      and every other in counts { not other.has_data() or first.hour <= other.hour }
+      and task.opened_at < first.hour
+      and not (task.done_at is some(done) and done <= first.hour)
+  }
+}
+
 pub type Kind = service | incident | exemption | task
 
 pub type Problem =
@@ -125,6 +135,11 @@ pub fn Catalog.new(records: Records, take counts: List<Count>) -> Catalog {
 
   // No team goes by two spellings, one of which could look free to ship while the other is frozen.
   claim if succeeds { has_one_spelling_per_team(records.services) }
+
+  // No task may be holding a freeze that began before the counts do.
+  claim if succeeds {
+    every task in records.tasks { not predates_counts(task, old counts) }
+  }
 
   Records { services, incidents, exemptions, tasks } = records
   check_unique(:service, services.map(service => service.name[..]))

@@ -4,7 +4,7 @@ import random
 import ./budget { Usage }
 import ./charges { Payer, ledger }
 import ./helpers { count, hour }
-import ./records { Count, Finding, Service }
+import ./records { Count, Finding, Service, format_time }
 import ./replay { Change }
 import ./report { Report, ServiceReport }
 import ./standing { Standing }
@@ -183,6 +183,31 @@ test "rows with no requests change nothing, wherever they are" (seed: u64) {
   now = bare.hour(random_hour(seed))
   expect Report(padded.catalog(), now) == Report(bare.catalog(), now)
   expect ledger(padded.catalog(), now) == ledger(bare.catalog(), now)
+}
+
+test "trimmed counts are refused just when they begin while a required task is open" (seed: u64) {
+  var world = each(World(seed), World.slow(seed))
+  cut = world.hour(Int(seed % 100))
+  world.counts.retain(each => each.hour >= cut)
+
+  hours = world.counts.filter(each => each.good + each.bad > 0).map(each => each.hour)
+  start = hours.min() else {
+    expect world.catalog().accounts.size == 3
+    return
+  }
+
+  open = world.records.tasks.filter(task => {
+    task.required and task.opened_at < start and not (task.done_at is some(done) and done <= start)
+  })
+
+  _ = world.catalog() catch problem {
+    message = problem.message()
+    expect message.contains(format_time(start))
+      and open.any(task => message.contains(" {task.id} "))
+    return
+  }
+
+  expect open.is_empty()
 }
 
 // A service's first count with data stays, since its coverage is measured from there.
