@@ -1,7 +1,6 @@
 # Notes
 
 ## Open questions about the spec
-- **Will the counts always go back to the start?** Here they have to. With only the last two windows of counts, a service that an open task keeps frozen is reported as normal, with no warning. The alternative is to record a starting standing, or to refuse tasks and incidents that are older than the counts.
 - **Should an incident with no counts cost anything?** Here it doesn't. An outage that takes the monitoring down too leaves a service normal for up to a tenth of its window, which is 67 hours by default. It could bring caution instead.
 - **Does a later incident end one that has no `until`?** Here it doesn't. If nobody closes the first, its finding moves all of the service's later failures, even those of a new incident with no finding yet.
 
@@ -13,6 +12,7 @@
 5. A standing depends only on what was known at the time, and not on the order of the records.
 6. A freeze never lifts before the earliest thaw that was reported, unless a charge is moved or exempted, past counts are amended, or traffic beats the window's best hour.
 7. A row with no requests never changes a standing, a figure or a thaw.
+8. No report is given from counts that begin while a required task was already open.
 
 ## Other rules
 - Spending exactly the allowance meets the target, and doesn't freeze. Each threshold has to be passed, not just reached.
@@ -35,6 +35,7 @@
 - The earliest thaw assumes that no future hour is better than the best one in the window.
 - The whole input is refused, even for a record dated after the report, if it has an unknown JSON field, a repeated name or id, two counts for one service and hour, a name that isn't recorded, an empty period, a finding before its incident, a task done before it was opened, or findings made at the same time that blame different services for the same failures.
 - It's also refused if two teams' names differ only in case, in spaces at either end, or in how an accent is typed.
+- If several required tasks were open when the counts begin, the refusal names the oldest, and then the lowest id. If no hour has data, no task is refused.
 - A count's `hour`, a `found_at`, a `granted_at` and the time of a `Report` are in the years 0 to 9999, in UTC.
 - A target is above 0 and below 100, with up to four decimal places. A window is 1 to 65,535 days.
 - The printed allowance is rounded down and the share used is rounded up, to a tenth. Decisions use exact values. A thaw after the year 9999 is printed as that year's last moment.

@@ -64,7 +64,10 @@ window's hours. Times are RFC 3339. `hour`, `from` and `until` have to be on the
 period stops just before its `until`.
 
 Supply every count since a service began, and not just its current window. Nothing is kept between
-runs, so a freeze is forgotten if the counts that started it are left out.
+runs. The counts begin at the start of the earliest hour with data for any service. If a required task
+was opened before then, and wasn't done by then, every command refuses the input, whatever `--at` is.
+Trimmed counts can still forget a freeze that no such task marks, as when only one service's are
+trimmed.
 
 ## The library
 Only src/main.stet reads files or the clock. From a module beside it:
@@ -88,6 +91,7 @@ the charges. Both are as of the last whole hour.
 - Each service is filed with all the counts, findings, exemptions and tasks that name it, and no
   others, except that no row of zeros is kept. None is skipped for naming an unknown service. No hour
   is counted twice.
+- The counts don't begin while a required task is already open.
 - The ledger lists each count with failures once, when its hour has ended, with one payer. That's
   the service that the latest finding blames, or with no finding the one that had them, or a recorded
   exemption of that service for that hour. A budget never pays for an hour that it's exempt from. No
@@ -113,8 +117,9 @@ checked at run time, and would stop the program.
 
 **Only tested**
 - Against a slow model, on random records that span days or months, with windows of up to 90 days:
-  that later records and the order of the records change nothing, and that a `Report` gives the
-  forecast the service's current window and time.
+  that later records, the order of the records and rows of zeros change nothing, that trimmed counts
+  are refused only for an open task, and that a `Report` gives the forecast the service's current
+  window and time.
 - By examples: which of several exemptions is charged, which incident a charge names, which steps
   the way out of a freeze lists, and the order of teams and services.
 - Also by examples: that consistent records are accepted and inconsistent ones refused, reading the

@@ -96,6 +96,7 @@ pub type Problem =
   | out_of_order(Kind, Text)
   | conflicting_findings(Text, Text)
   | two_team_spellings(Text, Text)
+  | task_before_counts(Text, Moment)
 
 pub fn Problem.message(self) -> Text {
   match self {
@@ -107,6 +108,8 @@ pub fn Problem.message(self) -> Text {
       "findings of {first} and {second} blame different services for one hour, at the same time"
     :two_team_spellings(first, second) =>
       "services {first} and {second} spell one team's name in different ways"
+    :task_before_counts(id, start) =>
+      "the counts begin at {format_time(start)}, when required task {id} was already open"
   }
 }
 
@@ -171,6 +174,7 @@ pub fn Catalog.new(records: Records, take counts: List<Count>) -> Catalog {
     draft.add_task(task, incident_ids)
   }
 
+  start = counts.filter_map(count => if count.has_data() { count.hour } else { none }).min()
   for at, count in take counts {
     invariant is_filed(draft.accounts, services, incidents, exemptions, tasks, (old counts)[..at])
 
@@ -181,6 +185,7 @@ pub fn Catalog.new(records: Records, take counts: List<Count>) -> Catalog {
   // Without this step, the proof takes a long search.
   prove every _, account in draft.accounts { account.is_complete(records, old counts) }
   for _, edit account in draft.accounts { account.put_in_order() }
+  if start is some(hour) { check_start(hour, tasks) }
 
   Catalog { accounts: draft.accounts }
 }
@@ -227,6 +232,18 @@ fn check_teams(services: [Service]) {
 
     first = firsts.get_or_insert(unicode.name_key(service.team), service)
     if first.team != service.team { fail Problem.two_team_spellings(first.name, service.name) }
+  }
+}
+
+// A task that's open when the counts begin may be holding a freeze that they don't show.
+fn check_start(start: Moment, tasks: [Task]) {
+  claim fails == tasks.any(task => {
+    task.required and task.opened_at < start and not (task.done_at is some(done) and done <= start)
+  })
+
+  early = tasks.filter(task => task.opened_at < start and task.holds_freeze(start))
+  if early.min_by(task => (task.opened_at, task.id[..])) is some(oldest) {
+    fail Problem.task_before_counts(oldest.id, start)
   }
 }
 

@@ -106,6 +106,20 @@ test "tasks that are opened together are filed by id" {
   expect with_tasks(each(tasks, tasks.reversed())).accounts["web"].tasks == tasks
 }
 
+test "of the tasks that are open when the counts begin, the oldest is named" {
+  tasks: List<Task> = [task("A", "db", 3), task("B", "web", 2, 6), task("C", "db", 2)]
+  records = Records { ..web_and_db(), tasks: each(tasks, tasks.reversed()) }
+  expect Catalog(records, [count("web", 9, 1, 0), count("db", 5, 0, 1)]) fails :task_before_counts(
+    "B",
+    _,
+  )
+}
+
+test "with no data, no task is older than the counts" {
+  records = Records { ..web_and_db(), tasks: [task("A", "web", 0)] }
+  expect Catalog(records, [count("web", 5, 0, 0)]).accounts["web"].tasks == records.tasks
+}
+
 test "a problem says what to mend" {
   expect Problem.duplicate_count("web", hour(5)).message()
     == "web has two counts for 2027-01-01T05:00:00Z"

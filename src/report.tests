@@ -84,6 +84,11 @@ test "any time in any field is refused, or else is replayed and printed truly" {
     return
   }
 
+  if parsed.tasks[0].opened_at < hour(0) {
+    expect Catalog(parsed, counts) fails :task_before_counts("T", _)
+    return
+  }
+
   catalog = Catalog(parsed, counts) catch :out_of_order(_, _) { return }
   now = time.parse(each("0000-01-01T00:00:00Z", "2027-01-02T00:00:00Z", "9999-12-31T23:59:59Z"))
     else panic("it's RFC 3339")
