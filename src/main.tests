@@ -248,3 +248,39 @@ test "a task that's optional, done by then or opened with the counts is accepted
       """
   })
 }
+
+test "standing says how many hours of an incident have no data" with scenarios {
+  with_demo(() => {
+    lists = `
+      "incidents": [
+        {"id": "INC-9", "service": "web",
+          "from": "2027-01-01T01:00:00Z", "until": "2027-01-01T04:00:00Z"},
+        {"id": "INC-10", "service": "web",
+          "from": "2027-01-01T10:00:00Z", "until": "2027-01-01T13:00:00Z"},
+        {"id": "INC-11", "service": "web",
+          "from": "2027-01-01T20:00:00Z", "until": "2027-01-01T21:00:00Z"},
+        {"id": "INC-8", "service": "web",
+          "from": "2027-01-01T00:00:00Z", "until": "2027-01-01T02:00:00Z"}
+      ],
+      "exemptions": [{"id": "EX-1", "service": "web", "reason": "Planned move",
+        "from": "2027-01-01T10:00:00Z", "until": "2027-01-01T13:00:00Z",
+        "granted_at": "2027-01-01T00:00:00Z"}]
+      `
+    counts = steady("web", 0, 1, 1000)
+      + steady("web", 3, 10, 1000)
+      + steady("web", 11, 12, 0)
+      + steady("web", 12, 26, 1000)
+    write_inputs([service_json("web")], counts, lists)
+    expect run_demo("standing", "2027-01-02T02:00:00Z") == """
+      Standings at 2027-01-02T02:00:00Z
+
+      team  service  standing  target  allowance  spent  used  hours with data
+      shop  web      caution      99%      210.0      0  0.0%            21/24
+
+      Team shop: caution
+        web has no data for 2 hours of INC-10.
+        web has no data for 1 hour of INC-9.
+
+      """
+  })
+}

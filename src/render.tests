@@ -92,6 +92,26 @@ test "every open task is listed, however many there are" {
     == tasks.map(each => "    - finish {each.id}: {each.title}").join("\n")
 }
 
+test "an outage that took the monitoring down is named, though the team is normal" {
+  records = Records {
+    services: [service("web", window_days: 28)],
+    incidents: [incident("INC-1", "web", 700, 760, [])],
+  }
+
+  expect ways_out(records, traffic("web", 0, 700) + traffic("web", 760, 800), 800)
+    == "Team shop: normal\n  web has no data for 60 hours of INC-1.\n"
+}
+
+test "an incident's hours before the first count have no data either" {
+  records = Records {
+    services: [service("web", window_days: 90)],
+    incidents: [incident("INC-1", "web", -1000, 5, [])],
+  }
+
+  expect ways_out(records, traffic("web", 0, 10), 10)
+    == "Team shop: normal\n  web has no data for 1,000 hours of INC-1.\n"
+}
+
 test "a name in the ledger can't run as a spreadsheet's formula" {
   charge = Charge { count: count("web", 0, 1, 2), payer: :exemption("=1+1"), incident: none }
   expect ledger([charge]).contains("'=1+1")
