@@ -5,6 +5,7 @@ import ./budget { Usage }
 import ./charges { Payer, ledger }
 import ./helpers { count, hour }
 import ./records { Count, Finding, Service, format_time }
+import ./render
 import ./replay { Change }
 import ./report { Report, ServiceReport }
 import ./standing { Standing }
@@ -101,6 +102,35 @@ fn model_history(world: World, service: Service, end: Moment) -> List<Change> {
   history
 }
 
+// What `standing` has to say of a team's incidents.
+fn model_warnings(world: World, team: Str, now: Moment) -> List<Text> {
+  var lines = List<Text>()
+  for incident in world.records.incidents.sorted_by(each => (each.service[..], each.id[..])) {
+    service = world.records.services.first_where(each => each.name == incident.service)
+      else panic("it's recorded")
+    if service.team != team { continue }
+
+    counted = Set.of(
+      world.counts
+        .filter(each => each.service == service.name and each.good + each.bad > 0)
+        .map(each => each.hour)
+    )
+    var missing = 0
+    for age in 1..=service.policy.window_days * 24 {
+      at = now - age * 1h
+      if at < incident.from or (incident.until is some(until) and at >= until) { continue }
+      if not counted.has(at) { missing += 1 }
+    }
+
+    if missing > 0 {
+      hours = if missing == 1 { "1 hour" } else { "{missing.with_commas()} hours" }
+      lines.push("  {service.name} has no data for {hours} of {incident.id}.")
+    }
+  }
+
+  lines
+}
+
 fn services_at(world: World, now: Moment) -> List<ServiceReport> {
   Report(world.catalog(), now).teams
     .flat_map(team => team.services)
@@ -120,6 +150,19 @@ test "each service's history and spending match the model" (seed: u64) {
     expect report.usage == model_usage(world, report.service, end)
   }
 }
+
+test "each team's lines end with the model's warnings, and have no others" (seed: u64) {
+  world = each(World(seed), World.slow(seed))
+  now = hour(Int(seed % 100) * world.pace + Int(seed / 100 % 100) % world.pace)
+  for part in render.standings(Report(world.catalog(), now)).split_text("\nTeam ").list()[1..] {
+    (team, _) = part.cut(':')
+    lines = part.lines()
+    start = lines.find_where(line => is_warning(line)) else lines.size
+    expect lines[start..].join("\n") == model_warnings(world, team, now).join("\n")
+  }
+}
+
+fn is_warning(line: Str) -> Bool { line.contains(" has no data ") }
 
 test "the ledger has each failure once, with the model's payer" (seed: u64) {
   world = each(World(seed), World.slow(seed))
