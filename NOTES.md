@@ -1,7 +1,6 @@
 # Notes
 
 ## Open questions about the spec
-- **Should an incident with no counts cost anything?** Here it doesn't. An outage that takes the monitoring down too leaves a service normal for up to a tenth of its window, which is 67 hours by default. It could bring caution instead.
 - **Does a later incident end one that has no `until`?** Here it doesn't. If nobody closes the first, its finding moves all of the service's later failures, even those of a new incident with no finding yet.
 
 ## Rules that must always hold
@@ -13,6 +12,7 @@
 6. A freeze never lifts before the earliest thaw that was reported, unless a charge is moved or exempted, past counts are amended, or traffic beats the window's best hour.
 7. A row with no requests never changes a standing, a figure or a thaw.
 8. No report is given from counts that begin while a required task was already open.
+9. `standing` names every incident that has an hour without data in its service's window.
 
 ## Other rules
 - Spending exactly the allowance meets the target, and doesn't freeze. Each threshold has to be passed, not just reached.

@@ -46,6 +46,15 @@ A team stands where its worst service does. An hour's failures are charged to th
 latest finding blames, or with no finding to the one that had them. If that service has an exemption
 for the hour, they're charged to the exemption instead. [NOTES.md](NOTES.md) has the finer points.
 
+`standing` also warns of an incident that has hours without data in its own service's window,
+including any before the first count. Nobody knows what failed then, so no standing changes.
+
+```text
+  web has no data for 60 hours of INC-1.
+```
+
+Warnings come last under the service's team, in order of service and then of incident id as text.
+
 ## The input
 Counts are CSV with the columns `service,hour,good,bad`, in any order. `hour` is when the hour
 starts. Leave out an hour that has no data. Records are JSON, as in
@@ -83,14 +92,14 @@ pub fn frozen_teams(records_json: Str, counts_csv: Str, now: Time) -> List<Text>
 }
 ```
 
-A `Report` also has each service's figures, history and thaw. `charges.ledger(catalog, now)` gives
+A `Report` also has each service's figures, history, thaw and warnings. `charges.ledger(catalog, now)` gives
 the charges. Both are as of the last whole hour.
 
 ## How sure it is
 **Proved,** for any records and counts that `Catalog` accepts
-- Each service is filed with all the counts, findings, exemptions and tasks that name it, and no
-  others, except that no row of zeros is kept. None is skipped for naming an unknown service. No hour
-  is counted twice.
+- Each service is filed with all the counts, incidents, findings, exemptions and tasks that name it,
+  and no others, except that no row of zeros is kept. None is skipped for naming an unknown service.
+  No hour is counted twice.
 - The counts don't begin while a required task is already open.
 - The ledger lists each count with failures once, when its hour has ended, with one payer. That's
   the service that the latest finding blames, or with no finding the one that had them, or a recorded

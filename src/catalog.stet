@@ -9,11 +9,12 @@ import ./records {
 // A finding, together with the incident that it's about.
 pub data Blame { incident: Name, from: Hour, until: Hour?, at_fault: Name, found_at: Moment }
 
-// All that's recorded about one service. Each list is in order of time, and then of id, so the
-// order of the input can't affect a result.
+// All that's recorded about one service. The incidents are in order of id, and each other list in
+// order of time and then of id, so the order of the input can't affect a result.
 pub data Account {
   service: Service,
   counts: List<Count> = [],  // a catalog keeps only those with data
+  incidents: List<Incident> = [],
   blames: List<Blame> = [],
   exemptions: List<Exemption> = [],
   tasks: List<Task> = [],
@@ -44,8 +45,10 @@ pub spec fn Account.is_in_order(self) -> Bool {
 // Whether it has all the records and counts that name its service, and no others, apart from rows
 // with no requests.
 pub spec fn Account.is_complete(self, records: Records, counts: [Count]) -> Bool {
+  opaque
   name = @service.name
-  is_permutation(@blames, records.incidents.flat_map(each => blames_on(each, name)))
+  is_permutation(@incidents, records.incidents.filter(each => each.service == name))
+    and is_permutation(@blames, records.incidents.flat_map(each => blames_on(each, name)))
     and is_permutation(@exemptions, records.exemptions.filter(each => each.service == name))
     and is_permutation(@tasks, records.tasks.filter(each => each.service == name))
     and is_permutation(with_data(@counts), with_data(counts.filter(each => each.service == name)))
@@ -177,13 +180,14 @@ pub fn Catalog.new(records: Records, take counts: List<Count>) -> Catalog {
   start = counts.filter_map(count => if count.has_data() { count.hour } else { none }).min()
   for at, count in take counts {
     invariant is_filed(draft.accounts, services, incidents, exemptions, tasks, (old counts)[..at])
+    invariant every each in (old counts)[..at] { draft.accounts.has(each.service) }
 
     edit account = draft.accounts.get(count.service) else fail unknown_service(count.service)
     account.counts.push(count)
   }
 
   // Without this step, the proof takes a long search.
-  prove every _, account in draft.accounts { account.is_complete(records, old counts) }
+  proof filed_is_complete(draft.accounts, records, old counts)
   for _, edit account in draft.accounts { account.put_in_order() }
   if start is some(hour) { check_start(hour, tasks) }
 
@@ -252,7 +256,9 @@ fn Draft.add_incident(edit self, incident: Incident) {
   claim if succeeds {
     every name: Text {
       match ((old @accounts).get(name), @accounts.get(name)) {
-        (some(before), some(after)) => after == Account { ..before, blames: after.blames }
+        (some(before), some(after)) => after
+            == Account { ..before, incidents: after.incidents, blames: after.blames }
+          and after.incidents == before.incidents + [incident].filter(each => each.service == name)
           and after.blames == before.blames + blames_on(incident, name)
         (none, none) => true
         else => false
@@ -268,6 +274,7 @@ fn Draft.add_incident(edit self, incident: Incident) {
   }
 
   edit account = @accounts.get(service) else fail unknown_service(service)
+  account.incidents.push(incident)
   spec earlier = account.blames
   for at, Finding { at_fault, found_at } in findings {
     invariant account.blames == earlier + blames_on(incident, service)[..at]
@@ -300,10 +307,11 @@ fn Account.put_in_order(edit self) {
   claim @service == old @service
   claim if succeeds { @counts.all(count => count.has_data()) }
   claim is_permutation(with_data(@counts), with_data(old @counts))
-  claim is_permutation(@blames, old @blames)
+  claim is_permutation(@incidents, old @incidents) and is_permutation(@blames, old @blames)
   claim is_permutation(@exemptions, old @exemptions) and is_permutation(@tasks, old @tasks)
 
   @counts.sort_by(count => count.hour)
+  @incidents.sort_by(incident => incident.id[..])
   @blames.sort_by(blame => (blame.found_at, blame.incident[..]))
   @exemptions.sort_by(exemption => (exemption.granted_at, exemption.id[..]))
   @tasks.sort_by(task => (task.opened_at, task.id[..]))

@@ -7,8 +7,9 @@ import ./charges { Charge }
 import ./records { Task, format_time }
 import ./report { Report, ServiceReport, TeamReport }
 import ./thaw { Thaw }
+import ./warnings { Warning }
 
-// A table of the services, and then each team's standing and its way out of a freeze.
+// A table of the services, and then each team's standing, its way out of a freeze and its warnings.
 pub fn standings(report: Report) -> Text {
   var rows: List<List<Text>> = [["team", "service", "standing", "target"] + usage_headings]
   for team in report.teams {
@@ -22,7 +23,8 @@ pub fn standings(report: Report) -> Text {
 
   var text = "Standings at {format_time(report.at)}\n\n{format_table(rows)}\n"
   for team in report.teams {
-    for line in team_lines(team) { text.add("{printf.replace_control_chars(line)}\n") }
+    lines = team_lines(team) + team.services.flat_map(each => warning_lines(each))
+    for line in lines { text.add("{printf.replace_control_chars(line)}\n") }
   }
 
   text
@@ -117,6 +119,16 @@ fn thaw_lines(report: ServiceReport, thaw: Thaw) -> List<Text> {
     "    It could thaw at {format_time(thaw.earliest)}, with no more failures and "
       + "{thaw.hourly_good.with_noun("good request", "good requests")} an hour."
   )
+  lines
+}
+
+fn warning_lines(report: ServiceReport) -> List<Text> {
+  name = report.service.name
+  var lines = List<Text>()
+  for Warning { incident, hours_without_data } in report.warnings {
+    lines.push("  {name} has no data for {hours_without_data.with_noun("hour")} of {incident}.")
+  }
+
   lines
 }
 

@@ -6,6 +6,7 @@ import ./records { Hour, Name, Service, Span, Time }
 import ./replay { Change, is_judged, is_true_usage, last_standing, matches_counts, replay }
 import ./standing { Standing }
 import ./thaw { Thaw }
+import ./warnings { Warning }
 
 // Teams and services are in order of name.
 pub data Report { at: Hour, teams: List<TeamReport> }
@@ -23,6 +24,7 @@ pub data ServiceReport {
   usage: Usage,
   history: List<Change>,
   thaw: Thaw?,  // none unless the service is frozen
+  warnings: List<Warning>,
 }
 
 // Whether the counts and the ledger give these figures, for the window that ends at `end`.
@@ -32,7 +34,8 @@ pub spec fn is_on_record(usage: Usage, catalog: Catalog, account: Account, end: 
     and usage.spent == owed(catalog, account.service.name, span)
 }
 
-// Whether all its figures are on record, and it has followed the rules at every hour up to `at`.
+// Whether all its figures are on record, it has the warnings that are due, and it has followed the
+// rules at every hour up to `at`.
 pub spec fn ServiceReport.is_right(self, catalog: Catalog, at: Hour) -> Bool {
   opaque
   account = catalog.accounts.get(@service.name) else return false
@@ -40,6 +43,7 @@ pub spec fn ServiceReport.is_right(self, catalog: Catalog, at: Hour) -> Bool {
     and @standing == last_standing(@history)
     and (@thaw is not none) == (@standing == :frozen)
     and is_on_record(@usage, catalog, account, at)
+    and warnings.are_due(@warnings, account, at)
     and every change in @history {
       change.at <= at and is_on_record(change.usage, catalog, account, change.at)
     }
@@ -136,6 +140,7 @@ fn report_service(
     usage: track.window.usage,
     history: track.history,
     thaw: thaw.forecast(track, at),
+    warnings: warnings.for_account(account, at),
   }
 }
 
