@@ -284,3 +284,44 @@ test "standing says how many hours of an incident have no data" with scenarios {
       """
   })
 }
+
+test "standing names each incident that's still open, under its own team" with scenarios {
+  with_demo(() => {
+    incidents = `
+      "incidents": [
+        {"id": "INC-1", "service": "web", "from": "2027-01-01T01:00:00Z",
+          "findings": [{"at_fault": "db", "found_at": "2027-01-01T01:30:00Z"}]},
+        {"id": "INC-2", "service": "api",
+          "from": "2027-01-01T03:00:00Z", "until": "2027-01-01T09:00:00Z"},
+        {"id": "INC-3", "service": "api",
+          "from": "2027-01-01T02:00:00Z", "until": "2027-01-01T04:00:00Z"},
+        {"id": "INC-4", "service": "db", "from": "2027-01-01T04:00:00Z"},
+        {"id": "INC-5", "service": "db", "from": "2027-01-01T05:00:00Z"}
+      ]
+      `
+    services = [service_json("web"), service_json("api"), service_json("db", "platform")]
+    counts = steady("api", 0, 4, 1000)
+      + steady("db", 0, 4, 1000)
+      + [count("web", 0, 1000, 0), count("web", 1, 900, 100), count("web", 3, 1000, 0)]
+    write_inputs(services, counts, incidents)
+    expect run_demo("standing", "2027-01-01T04:30:00Z") == """
+      Standings at 2027-01-01T04:00:00Z
+
+      team      service  standing  target  allowance  spent    used  hours with data
+      platform  db       frozen       99%       41.0    100  244.0%              4/4
+      shop      api      normal       99%       40.0      0    0.0%              4/4
+      shop      web      caution      99%       29.0      0    0.0%              3/4
+
+      Team platform: frozen until 2027-01-01T20:00:00Z at the earliest
+        db froze at 2027-01-01T02:00:00Z. It has to:
+          - bring its spending below 50% of its allowance
+          It could thaw at 2027-01-01T20:00:00Z, with no more failures and 1,000 good requests an hour.
+        db has had INC-4 open since 2027-01-01T04:00:00Z.
+      Team shop: caution
+        api has had INC-2 open since 2027-01-01T03:00:00Z.
+        web has no data for 1 hour of INC-1.
+        web has had INC-1 open since 2027-01-01T01:00:00Z.
+
+      """
+  })
+}

@@ -1,6 +1,6 @@
 import ./catalog { Catalog }
 import ./helpers { count, hour, incident, service, task, traffic }
-import ./records { Count, Records, Service }
+import ./records { Count, Incident, Records, Service }
 
 // The lines below the table.
 fn ways_out(records: Records, take counts: List<Count>, at: Int) -> Text {
@@ -110,6 +110,20 @@ test "an incident's hours before the first count have no data either" {
 
   expect ways_out(records, traffic("web", 0, 10), 10)
     == "Team shop: normal\n  web has no data for 1,000 hours of INC-1.\n"
+}
+
+test "a forgotten incident that moves a later outage's charge is named" {
+  records = Records {
+    services: [service("web", window_days: 28), service("db", "storage", 28)],
+    incidents: [Incident { ..incident("INC-1", "web", 720, 721, [("db", 722)]), until: none }],
+  }
+
+  counts = traffic("web", 0, 1600, [(1560, 50_000)]) + traffic("db", 0, 1600)
+  expect ways_out(records, counts, 1600).starts_with("""
+    Team shop: normal
+      web has had INC-1 open since 2027-01-31T00:00:00Z.
+    Team storage: frozen
+    """)
 }
 
 test "a name in the ledger can't run as a spreadsheet's formula" {
