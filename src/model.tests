@@ -126,6 +126,10 @@ fn model_warnings(world: World, team: Str, now: Moment) -> List<Text> {
       hours = if missing == 1 { "1 hour" } else { "{missing.with_commas()} hours" }
       lines.push("  {service.name} has no data for {hours} of {incident.id}.")
     }
+
+    if incident.from <= now and not (incident.until is some(until) and until <= now) {
+      lines.push("  {service.name} has had {incident.id} open since {format_time(incident.from)}.")
+    }
   }
 
   lines
@@ -162,7 +166,9 @@ test "each team's lines end with the model's warnings, and have no others" (seed
   }
 }
 
-fn is_warning(line: Str) -> Bool { line.contains(" has no data ") }
+fn is_warning(line: Str) -> Bool {
+  line.contains(" has no data ") or line.contains(" open since ")
+}
 
 test "the ledger has each failure once, with the model's payer" (seed: u64) {
   world = each(World(seed), World.slow(seed))

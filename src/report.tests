@@ -1,6 +1,7 @@
 import time
 import ./helpers { hour, service, traffic }
-import ./records { Records, format_time, parse_counts, parse_records }
+import ./records { Incident, Records, format_time, parse_counts, parse_records }
+import ./render
 
 fn two_teams() -> Catalog {
   Catalog(
@@ -75,6 +76,14 @@ const odd_times: List<Text> = [
   "+020237-04-25T10:00:00Z",
   "+020237-04-25T10:45:03Z",
 ]
+
+test "an open incident's start is printed truly, however long ago it was" {
+  from = time.parse_moment(odd_times[each(1..6)]) else panic("it's a Moment")
+  incidents: List<Incident> = [Incident { id: "I", service: "web", from }]
+  catalog = Catalog(Records { services: [service("web")], incidents }, [])
+  (_, since) = render.standings(Report(catalog, max(from, hour(0)))).cut_text(" open since ")
+  expect time.parse_moment((since else "").trim_suffix(".\n")) == from
+}
 
 test "any time in any field is refused, or else is replayed and printed truly" {
   odd = odd_times[each(0..odd_times.size)]
