@@ -1,8 +1,5 @@
 # Notes
 
-## Open questions about the spec
-- **Does a later incident end one that has no `until`?** Here it doesn't. If nobody closes the first, its finding moves all of the service's later failures, even those of a new incident with no finding yet.
-
 ## Rules that must always hold
 1. Each failed request is charged to exactly one budget, or to a recorded exemption.
 2. A service that has overspent its allowance is frozen, and so is its team.
@@ -12,7 +9,7 @@
 6. A freeze never lifts before the earliest thaw that was reported, unless a charge is moved or exempted, past counts are amended, or traffic beats the window's best hour.
 7. A row with no requests never changes a standing, a figure or a thaw.
 8. No report is given from counts that begin while a required task was already open.
-9. `standing` names every incident that has an hour without data in its service's window.
+9. `standing` names every incident that's still open, or that has an hour without data in its service's window.
 
 ## Other rules
 - Spending exactly the allowance meets the target, and doesn't freeze. Each threshold has to be passed, not just reached.
@@ -27,6 +24,7 @@
 - A late finding or exemption doesn't rewrite the past. It moves the charge from the time of the decision, and a freeze that had already begun has to be left in the usual way.
 - A finding moves all of the service's failures in the incident's hours. They age from when they failed, and add to the dependency's own.
 - If those hours have already left the dependency's window, the first service is still refunded and the ledger names the dependency, but its standing doesn't feel the charge.
+- A later incident doesn't end one that has no `until`, whose finding goes on moving the service's failures.
 - Blame isn't passed along a chain of incidents: if web's blames api, and api's blames db, api pays for web's failures. To move a charge again, or back, add a later finding. Any listed service can be blamed, and an outside vendor has to be listed as one.
 - An exemption excuses one service's budget. If a finding moves the charge to a service with no exemption, that service pays. Of overlapping exemptions the first granted is charged, and then the lowest id.
 - Good requests in an exempt hour still count. Failures that are moved or exempt earn their service no allowance.
@@ -38,7 +36,7 @@
 - If several required tasks were open when the counts begin, the refusal names the oldest, and then the lowest id. If no hour has data, no task is refused.
 - A count's `hour`, a `found_at`, a `granted_at` and the time of a `Report` are in the years 0 to 9999, in UTC.
 - A target is above 0 and below 100, with up to four decimal places. A window is 1 to 65,535 days.
-- The printed allowance is rounded down and the share used is rounded up, to a tenth. Decisions use exact values. A thaw after the year 9999 is printed as that year's last moment.
+- The printed allowance is rounded down and the share used is rounded up, to a tenth. Decisions use exact values. A thaw after the year 9999 is printed as that year's last moment, and an incident's start before the year 0 with a sign and six digits for its year.
 - In the CSV from `charges`, a name that a spreadsheet would run as a formula gets a `'` in front.
 - The counts needn't end with a line break, so a file that's cut off inside its last number is read as it stands.
 - Only modules in this project can import the library.

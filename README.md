@@ -46,14 +46,17 @@ A team stands where its worst service does. An hour's failures are charged to th
 latest finding blames, or with no finding to the one that had them. If that service has an exemption
 for the hour, they're charged to the exemption instead. [NOTES.md](NOTES.md) has the finer points.
 
-`standing` also warns of an incident that has hours without data in its own service's window,
-including any before the first count. Nobody knows what failed then, so no standing changes.
+`standing` also warns of two things, which change no standing and no charge:
 
 ```text
   web has no data for 60 hours of INC-1.
+  web has had INC-1 open since 2027-01-31T00:00:00Z.
 ```
 
-Warnings come last under the service's team, in order of service and then of incident id as text.
+The first counts an incident's hours without data in its own service's window, including any before
+the first count, whatever findings or exemptions there are. The second is for an incident that has
+begun by the report's time, and has no `until` or a later one. Warnings come last under the service's
+team, in order of service and then of incident id as text.
 
 ## The input
 Counts are CSV with the columns `service,hour,good,bad`, in any order. `hour` is when the hour
@@ -116,6 +119,8 @@ the charges. Both are as of the last whole hour.
 - Every service is reported, under its own team. A team stands where its worst service does, and its
   earliest thaw is the last of theirs. No two teams' names differ only in case, outer spaces or how an
   accent is typed.
+- A `Report` warns of every incident that's still open, or that has an hour without data in its
+  service's window, and of no other. Each warning has the true start and number of hours.
 - The forecast of a thaw assumes the best hour of the whole window that it's given. If every hour is
   that good and the tasks get done, the freeze lifts at the earliest thaw. Less traffic, more failures
   or gaps in the data can't lift it sooner, while no charge is refunded.
@@ -127,8 +132,8 @@ checked at run time, and would stop the program.
 **Only tested**
 - Against a slow model, on random records that span days or months, with windows of up to 90 days:
   that later records, the order of the records and rows of zeros change nothing, that trimmed counts
-  are refused only for an open task, and that a `Report` gives the forecast the service's current
-  window and time.
+  are refused only for an open task, that `standing` prints each warning once and in order, and that a
+  `Report` gives the forecast the service's current window and time.
 - By examples: which of several exemptions is charged, which incident a charge names, which steps
   the way out of a freeze lists, and the order of teams and services.
 - Also by examples: that consistent records are accepted and inconsistent ones refused, reading the

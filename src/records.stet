@@ -81,6 +81,10 @@ pub fn Count.has_data(self) -> Bool {
   @good > 0 or @bad > 0
 }
 
+pub fn Incident.covers(self, hour: Moment) -> Bool {
+  @from <= hour and hour < (@until else return true)
+}
+
 pub fn Exemption.covers(self, hour: Moment) -> Bool { @from <= hour < @until }
 
 pub fn Task.holds_freeze(self, now: Moment) -> Bool {
@@ -95,5 +99,9 @@ pub fn parse_records(text: Str) -> Records { json.decode_strict<Records>(text) }
 
 pub fn parse_counts(text: Str) -> List<Count> { csv.decode<Count>(text, ',') }
 
-// As in 2027-01-01T05:00:00Z.
-pub fn format_time(moment: Moment) -> Text { time.format(moment).replace(".000Z", "Z") }
+// As in 2027-01-01T05:00:00Z. An incident may start before the year 0, which `time.format` would
+// print as that year's first moment.
+pub fn format_time(moment: Moment) -> Text {
+  text = if moment < year_0 { "{moment}" } else { time.format(moment) }
+  text.replace(".000Z", "Z")
+}

@@ -125,8 +125,14 @@ fn thaw_lines(report: ServiceReport, thaw: Thaw) -> List<Text> {
 fn warning_lines(report: ServiceReport) -> List<Text> {
   name = report.service.name
   var lines = List<Text>()
-  for Warning { incident, hours_without_data } in report.warnings {
-    lines.push("  {name} has no data for {hours_without_data.with_noun("hour")} of {incident}.")
+  for Warning { incident, hours_without_data, open_since } in report.warnings {
+    if hours_without_data > 0 {
+      lines.push("  {name} has no data for {hours_without_data.with_noun("hour")} of {incident}.")
+    }
+
+    if open_since is some(from) {
+      lines.push("  {name} has had {incident} open since {format_time(from)}.")
+    }
   }
 
   lines

@@ -4,8 +4,12 @@ part proofs/warnings
 import ./catalog { Account }
 import ./records { Count, Hour, Incident, Name }
 
-// `hours_without_data` are among the incident's hours that are in its own service's window.
-pub data Warning { incident: Name, hours_without_data: Size }
+// An incident that has hours without data, or is still open, or both.
+pub data Warning {
+  incident: Name,
+  hours_without_data: Size,  // of its hours that are in its own service's window
+  open_since: Hour?,         // none if it has ended
+}
 
 // Whether the hour that started `age` hours before `at` is in the incident, and has no count.
 pub spec fn is_gap(incident: Incident, counts: [Count], at: Hour, age: Int) -> Bool {
@@ -23,20 +27,26 @@ pub spec fn gaps(incident: Incident, account: Account, at: Hour) -> Int {
     .count(age => is_gap(incident, account.counts, at, age))
 }
 
+pub spec fn is_open(incident: Incident, at: Hour) -> Bool {
+  incident.from <= at and not (incident.until is some(end) and end <= at)
+}
+
 pub spec fn Warning.is_about(self, incident: Incident, account: Account, at: Hour) -> Bool {
-  @incident == incident.id and @hours_without_data == gaps(incident, account, at)
+  @incident == incident.id
+    and @hours_without_data == gaps(incident, account, at)
+    and if is_open(incident, at) { @open_since == incident.from } else { @open_since is none }
 }
 
 // Whether there's a true warning for each incident that needs one, and no other.
 pub spec fn are_due(warnings: [Warning], account: Account, at: Hour) -> Bool {
   opaque
   every incident in account.incidents {
-    if gaps(incident, account, at) > 0 {
+    if gaps(incident, account, at) > 0 or is_open(incident, at) {
       warnings.any(each => each.is_about(incident, account, at))
     }
   }
     and every each in warnings {
-      each.hours_without_data > 0
+      (each.hours_without_data > 0 or each.open_since is not none)
         and account.incidents.any(incident => each.is_about(incident, account, at))
     }
 }
@@ -50,8 +60,9 @@ pub fn for_account(account: Account, at: Hour) -> List<Warning> {
     .map(incident => Warning {
       incident: incident.id,
       hours_without_data: hours_without_data(incident, account, at),
+      open_since: if incident.covers(at) { incident.from } else { none },
     })
-    .filter(warning => warning.hours_without_data > 0)
+    .filter(warning => warning.hours_without_data > 0 or warning.open_since is not none)
 }
 
 // It searches the counts, since a walk through a long window for each incident would be slow.
