@@ -95,8 +95,8 @@ pub fn frozen_teams(records_json: Str, counts_csv: Str, now: Time) -> List<Text>
 }
 ```
 
-A `Report` also has each service's figures, history, thaw and warnings. `charges.ledger(catalog, now)` gives
-the charges. Both are as of the last whole hour.
+A `Report` also has each service's figures, history, thaw and warnings.
+`charges.ledger(catalog, now)` gives the charges. Both are as of the last whole hour.
 
 ## How sure it is
 **Proved,** for any records and counts that `Catalog` accepts

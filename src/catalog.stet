@@ -256,10 +256,11 @@ fn Draft.add_incident(edit self, incident: Incident) {
   claim if succeeds {
     every name: Text {
       match ((old @accounts).get(name), @accounts.get(name)) {
-        (some(before), some(after)) => after
-            == Account { ..before, incidents: after.incidents, blames: after.blames }
-          and after.incidents == before.incidents + [incident].filter(each => each.service == name)
-          and after.blames == before.blames + blames_on(incident, name)
+        (some(before), some(after)) => {
+          after == Account { ..before, incidents: after.incidents, blames: after.blames }
+            and after.incidents == before.incidents + [incident].filter(one => one.service == name)
+            and after.blames == before.blames + blames_on(incident, name)
+        }
         (none, none) => true
         else => false
       }
@@ -305,10 +306,20 @@ fn Draft.add_task(edit self, task: Task, incident_ids: Set<Name>) {
 fn Account.put_in_order(edit self) {
   claim if succeeds { @is_in_order() }
   claim @service == old @service
-  claim if succeeds { @counts.all(count => count.has_data()) }
+  claim if succeeds {
+    every count in @counts { count.good > 0 or count.bad > 0 }
+  }
+
   claim is_permutation(with_data(@counts), with_data(old @counts))
   claim is_permutation(@incidents, old @incidents) and is_permutation(@blames, old @blames)
   claim is_permutation(@exemptions, old @exemptions) and is_permutation(@tasks, old @tasks)
+
+  // This follows from the claims above, but saves Catalog.new a long search.
+  claim every records: Records {
+    every counts: List<Count> {
+      if (old self).is_complete(records, counts) { @is_complete(records, counts) }
+    }
+  }
 
   @counts.sort_by(count => count.hour)
   @incidents.sort_by(incident => incident.id[..])

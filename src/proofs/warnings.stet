@@ -10,15 +10,6 @@ proof fn one_hour_older(age: Int, account: Account, at: Hour) {
   require account.is_in_order()
   claim counts_older_than(age - 1, account, at) - counts_older_than(age, account, at)
     == Int(is_counted(account.counts, at, age))
-
-  if account.counts.find_where(count => (at - count.hour) / 1h == age) is some(found) {
-    count_differs_at(
-      account.counts,
-      found,
-      count => (at - count.hour) / 1h > age - 1,
-      count => (at - count.hour) / 1h > age,
-    )
-  }
 }
 
 // The gaps among the latest `hours` hours.
@@ -44,6 +35,5 @@ proof fn gaps_between(
   if hours > 0 {
     gaps_between(incident, account, at, start, end, hours - 1)
     one_hour_older(hours, account, at)
-    prove range_list(1, hours + 1) == range_list(1, hours) + [hours]
   }
 }
