@@ -189,6 +189,12 @@ pub fn Catalog.new(records: Records, take counts: List<Count>) -> Catalog {
   // Without this step, the proof takes a long search.
   proof filed_is_complete(draft.accounts, records, old counts)
   for _, edit account in draft.accounts { account.put_in_order() }
+
+  // This step saves the proof a long search too.
+  prove every _, account in draft.accounts {
+    every count in account.counts { count.good > 0 or count.bad > 0 }
+  }
+
   if start is some(hour) { check_start(hour, tasks) }
 
   Catalog { accounts: draft.accounts }
