@@ -1,5 +1,8 @@
 # Notes
 
+## Open questions
+- Should a count that's supplied late change a release's verdict? Counts don't say when they arrived, so it does, as it changes the history. A release that `gate` waived for missing data is then listed as clear, and its waiver is free for another.
+
 ## Rules that must always hold
 1. Each failed request is charged to exactly one budget, or to a recorded exemption.
 2. A service that has overspent its allowance is frozen, and so is its team.
@@ -10,6 +13,9 @@
 7. A row with no requests never changes a standing, a figure or a thaw.
 8. No report is given from counts that begin while a required task was already open.
 9. `standing` names every incident that's still open, or that has an hour without data in its service's window.
+10. A held release is let through only as an emergency, for an open task of its team, or by a waiver in force.
+11. No waiver lets two recorded releases through.
+12. Each release is listed with the verdict that `gate` would have given just as it shipped. Nothing dated later changes it.
 
 ## Other rules
 - Spending exactly the allowance meets the target, and doesn't freeze. Each threshold has to be passed, not just reached.
@@ -31,12 +37,17 @@
 - A task holds the freeze of the service that it names, wherever its incident's charge goes. An open task never starts a freeze.
 - Only required tasks that have been opened hold a freeze, so it can lift though nobody recorded one.
 - The earliest thaw assumes that no future hour is better than the best one in the window.
-- The whole input is refused, even for a record dated after the report, if it has an unknown JSON field, a repeated name or id, two counts for one service and hour, a name that isn't recorded, an empty period, a finding before its incident, a task done before it was opened, or findings made at the same time that blame different services for the same failures.
+- The whole input is refused, even for a record dated after the report, if it has an unknown JSON field, a repeated name or id, two counts for one service and hour, a name that isn't recorded, an empty period, a finding before its incident, a task done before it was opened, a waiver that doesn't expire after it's granted, or findings made at the same time that blame different services for the same failures.
 - It's also refused if two teams' names differ only in case, in spaces at either end, or in how an accent is typed.
 - If several required tasks were open when the counts begin, the refusal names the oldest, and then the lowest id. If no hour has data, no task is refused.
-- A count's `hour`, a `found_at`, a `granted_at` and the time of a `Report` are in the years 0 to 9999, in UTC.
+- A count's `hour`, a `found_at`, a `granted_at`, an `expires_at`, a `shipped_at` and the time of a `Report` or a gate are in the years 0 to 9999, in UTC.
 - A target is above 0 and below 100, with up to four decimal places. A window is 1 to 65,535 days.
 - The printed allowance is rounded down and the share used is rounded up, to a tenth. Decisions use exact values. A thaw after the year 9999 is printed as that year's last moment, and an incident's start before the year 0 with a sign and six digits for its year.
-- In the CSV from `charges`, a name that a spreadsheet would run as a formula gets a `'` in front.
+- In the CSV from `charges` and `releases`, a name that a spreadsheet would run as a formula gets a `'` in front.
+- A waiver's team has to be spelled just as a service spells it, and its reason can't be blank.
+- A release may name any recorded task. One that isn't open, or is another team's, just doesn't make it a fix.
+- Releases, tasks and waivers are timed to the microsecond, and anything finer is dropped. `shipped_at` is printed in UTC, with any fraction of a second.
+- `stale_after` may be longer than the window. A count for the hour that's still running isn't recent data.
+- Invalid records exit 1 even if `--service` or `--task` is unknown too, and lost output exits 3 whatever the verdict.
 - The counts needn't end with a line break, so a file that's cut off inside its last number is read as it stands.
 - Only modules in this project can import the library.
