@@ -9,6 +9,7 @@ pub type Target = Percent where 0 < it < 100, "must be above 0 and below 100"
 
 pub type Threshold = Int where 1 <= it <= 100
 pub type Days = Int where 1 <= it <= 65_535
+pub type Hours = Int where 1 <= it <= 65_535
 
 // A number of requests in one hour, and a total of many such numbers.
 pub type Tally = Int where it >= 0
@@ -23,6 +24,7 @@ pub data Policy is Json {
   caution_above: Threshold = 75,  // a percentage of the allowance
   exit_below: Threshold = 50,     // a percentage of the allowance
   min_coverage: Threshold = 90,   // a percentage of the window's hours
+  stale_after: Hours = 3,         // this long without data holds the service's releases
 }
 
 // What one service's window holds.

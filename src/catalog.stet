@@ -3,7 +3,8 @@ part proofs/catalog
 
 import unicode
 import ./records {
-  Count, Exemption, Finding, Hour, Incident, Name, Records, Service, Task, format_time,
+  Count, Exemption, Finding, Hour, Incident, Name, Records, Release, Service, Task, Waiver,
+  format_time,
 }
 
 // A finding, together with the incident that it's about.
@@ -21,7 +22,12 @@ pub data Account {
 }
 
 // Every service that a record names has an account here.
-pub type Catalog { pub readonly accounts: Map<Text, Account> }
+pub type Catalog {
+  pub readonly accounts: Map<Text, Account>,
+  pub readonly tasks: Map<Name, Task>,   // by id
+  pub readonly releases: List<Release>,  // in order of time, and then of id
+  pub readonly waivers: List<Waiver>,    // in order of expiry, and then of id
+}
   claim every name, account in @accounts { account.service.name == name and account.is_in_order() }
 
   // The replay takes each count for an hour with data.
@@ -90,7 +96,7 @@ pub spec fn predates_counts(task: Task, counts: [Count]) -> Bool {
   }
 }
 
-pub type Kind = service | incident | exemption | task
+pub type Kind = service | incident | exemption | task | release | waiver | team
 
 pub type Problem =
   | duplicate(Kind, Text)
@@ -147,7 +153,7 @@ pub fn Catalog.new(records: Records, take counts: List<Count>) -> Catalog {
     every task in records.tasks { not predates_counts(task, old counts) }
   }
 
-  Records { services, incidents, exemptions, tasks } = records
+  Records { services, incidents, exemptions, tasks, releases, waivers } = records
   check_unique(:service, services.map(service => service.name[..]))
   check_unique(:incident, incidents.map(incident => incident.id[..]))
   check_unique(:exemption, exemptions.map(exemption => exemption.id[..]))
@@ -197,7 +203,16 @@ pub fn Catalog.new(records: Records, take counts: List<Count>) -> Catalog {
 
   if start is some(hour) { check_start(hour, tasks) }
 
-  Catalog { accounts: draft.accounts }
+  tasks_by_id = Map.of(tasks, task => (task.id, task))
+  check_releases(releases, draft.accounts, tasks_by_id)
+  check_waivers(waivers, services)
+
+  Catalog {
+    accounts: draft.accounts,
+    tasks: tasks_by_id,
+    releases: releases.sorted_by(release => (release.shipped_at, release.id[..])),
+    waivers: waivers.sorted_by(waiver => (waiver.expires_at, waiver.id[..])),
+  }
 }
 
 fn Draft.new(services: [Service]) -> Draft {
@@ -254,6 +269,23 @@ fn check_start(start: Moment, tasks: [Task]) {
   early = tasks.filter(task => task.opened_at < start and task.holds_freeze(start))
   if early.min_by(task => (task.opened_at, task.id[..])) is some(oldest) {
     fail Problem.task_before_counts(oldest.id, start)
+  }
+}
+
+fn check_releases(releases: [Release], accounts: Map<Text, Account>, tasks: Map<Name, Task>) {
+  check_unique(:release, releases.map(release => release.id[..]))
+  for release in releases {
+    if not accounts.has(release.service) { fail unknown_service(release.service) }
+    if release.task is some(id) and not tasks.has(id) { fail Problem.unknown(:task, id) }
+  }
+}
+
+fn check_waivers(waivers: [Waiver], services: [Service]) {
+  check_unique(:waiver, waivers.map(waiver => waiver.id[..]))
+  teams = Set.of(services.map(service => service.team))
+  for waiver in waivers {
+    if not teams.has(waiver.team) { fail Problem.unknown(:team, waiver.team) }
+    if waiver.expires_at <= waiver.granted_at { fail Problem.out_of_order(:waiver, waiver.id) }
   }
 }
 

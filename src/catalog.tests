@@ -1,4 +1,4 @@
-import ./helpers { count, exemption, hour, incident, service, task }
+import ./helpers { count, exemption, hour, incident, release, service, task, waiver }
 
 fn web_and_db() -> Records { Records { services: [service("web"), service("db")] } }
 
@@ -11,6 +11,14 @@ fn with_exemptions(take exemptions: List<Exemption>) -> Catalog {
 }
 
 fn with_tasks(take tasks: List<Task>) -> Catalog { Catalog(Records { ..web_and_db(), tasks }, []) }
+
+fn with_releases(take releases: List<Release>) -> Catalog {
+  Catalog(Records { ..web_and_db(), releases }, [])
+}
+
+fn with_waivers(take waivers: List<Waiver>) -> Catalog {
+  Catalog(Records { ..web_and_db(), waivers }, [])
+}
 
 test "counts are filed by service, in order of time" {
   catalog =
@@ -118,6 +126,48 @@ test "of the tasks that are open when the counts begin, the oldest is named" {
 test "with no data, no task is older than the counts" {
   records = Records { ..web_and_db(), tasks: [task("A", "web", 0)] }
   expect Catalog(records, [count("web", 5, 0, 0)]).accounts["web"].tasks == records.tasks
+}
+
+test "a release has its own id, and a service and a task that are recorded" {
+  first = release("R", "web", 0)
+  expect with_releases([first, release("R", "db", 1)]) fails :duplicate(:release, "R")
+  expect with_releases([release("R", "x", 0)]) fails :unknown(:service, "x")
+  expect with_releases([Release { ..first, task: "T" }]) fails :unknown(:task, "T")
+}
+
+test "a waiver has its own id, a team that's recorded, and some time in force" {
+  first = waiver("W", "shop", 0, 1)
+  expect with_waivers([first, waiver("W", "shop", 2, 3)]) fails :duplicate(:waiver, "W")
+  expect with_waivers([waiver("W", each("web", "Shop", "shop "), 0, 1)]) fails :unknown(:team, _)
+  expect with_waivers([waiver("W", "shop", 1, each(0, 1))]) fails :out_of_order(:waiver, "W")
+  expect with_waivers([Waiver { ..first, expires_at: hour(0) + 1us }]).waivers.size == 1
+}
+
+test "records in different lists may share an id" {
+  records = Records {
+    ..web_and_db(),
+    tasks: [task("1", "db", 0)],
+    releases: [Release { ..release("1", "web", 0), task: "1" }],
+    waivers: [waiver("1", "shop", 0, 1)],
+  }
+
+  expect Catalog(records, []).releases == records.releases
+}
+
+test "releases are filed by time and waivers by expiry, and then by id as text" {
+  releases: List<Release> = [
+    release("Z", "web", 1),
+    release("R-10", "web", 2),
+    release("R-9", "db", 2),
+  ]
+  expect with_releases(each(releases, releases.reversed())).releases == releases
+
+  waivers: List<Waiver> = [
+    waiver("Z", "shop", 2, 3),
+    waiver("W-10", "shop", 1, 4),
+    waiver("W-9", "shop", 0, 4),
+  ]
+  expect with_waivers(each(waivers, waivers.reversed())).waivers == waivers
 }
 
 test "a problem says what to mend" {

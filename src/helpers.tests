@@ -1,6 +1,6 @@
 // Short ways to write records in tests, with times as hours from the start of 2027.
 import ./budget { Days, Policy, Tally }
-import ./records { Count, Exemption, Finding, Hour, Incident, Service, Task }
+import ./records { Count, Exemption, Finding, Hour, Incident, Release, Service, Task, Waiver }
 
 pub fn hour(number: Int) -> Hour { Moment.from_seconds(1_798_761_600 + number * 3600) }
 
@@ -43,6 +43,14 @@ pub fn task(id: Str, name: Str, opened: Int, done: Int? = none) -> Task {
     opened_at: hour(opened),
     done_at: done.map(at => hour(at)),
   }
+}
+
+pub fn release(id: Str, name: Str, at: Int) -> Release {
+  Release { id, service: name, shipped_at: hour(at) }
+}
+
+pub fn waiver(id: Str, team: Str, granted: Int, expires: Int) -> Waiver {
+  Waiver { id, team, granted_at: hour(granted), expires_at: hour(expires), reason: "Agreed launch" }
 }
 
 // 100 good requests in each hour, except for the failures that are given by hour.

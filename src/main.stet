@@ -17,7 +17,7 @@ type Command =
   | charges(Inputs)   // list who pays for each hour's failures, as CSV
 
 data Inputs {
-  records: cli.File,    // services, incidents, exemptions and tasks, as JSON
+  records: cli.File,    // services, incidents, exemptions, tasks, releases and waivers, as JSON
   counts: cli.File,     // hourly good and bad requests, as CSV
   at: time.Timestamp?,  // report as of this time, such as 2027-01-07T09:00:00Z (default: now)
 }

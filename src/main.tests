@@ -325,3 +325,17 @@ test "standing names each incident that's still open, under its own team" with s
       """
   })
 }
+
+test "every command refuses a waiver for an unknown team" with scenarios {
+  with_demo(() => {
+    waivers = `
+      "waivers": [{"id": "W-1", "team": "shopping", "reason": "Agreed launch",
+        "granted_at": "2027-01-01T00:00:00Z", "expires_at": "2027-01-01T12:00:00Z"}]
+      `
+    write_inputs([service_json("web")], [count("web", 0, 1000, 0)], waivers)
+
+    command = each("standing", "history", "charges")
+    expect run_command("{command} records.json counts.csv --at 2027-01-01T01:00:00Z")
+      == refusal(1, "team shopping is named, but isn't in the records")
+  })
+}

@@ -64,11 +64,25 @@ pub data Task {
   done_at: Moment? = none,
 }
 
+// A release that has shipped. `task` is the one that it was meant to mend.
+pub data Release {
+  id: Name,
+  service: Name,
+  shipped_at: Time,
+  task: Name? = none,
+  emergency: Bool = false,
+}
+
+// A team's leave to ship one release that's held.
+pub data Waiver { id: Name, team: Name, granted_at: Time, expires_at: Time, reason: Name }
+
 pub data Records {
   services: List<Service>,
   incidents: List<Incident> = [],
   exemptions: List<Exemption> = [],
   tasks: List<Task> = [],
+  releases: List<Release> = [],
+  waivers: List<Waiver> = [],
 }
 
 pub Count is csv.Csv

@@ -38,6 +38,7 @@ test "a policy needs only a target" {
     caution_above: 75,
     exit_below: 50,
     min_coverage: 90,
+    stale_after: 3,
   }
 }
 
@@ -49,6 +50,34 @@ test "a policy that's impossible or misspelled is refused" {
   expect policy_error(`{"target": 99, "exit_below": 101}`)
     == `"services[0].policy.exit_below": must be 1 to 100`
   expect policy_error(`{"target": 99, "exit_bellow": 10}`).contains("isn't allowed here")
+}
+
+test "stale_after is 1 to 65,535 hours" {
+  expect policy_error("\{\"target\": 99, \"stale_after\": {each(1, 65_535)}}") == "accepted"
+  expect policy_error("\{\"target\": 99, \"stale_after\": {each(0, 65_536)}}")
+    == `"services[0].policy.stale_after": must be 1 to 65535`
+}
+
+test "the times of a release and a waiver are in the years 0 to 9999" {
+  template = `
+    {"services": [],
+      "releases": [{"id": "R", "service": "web", "shipped_at": "#"}],
+      "waivers": [{"id": "W", "team": "shop", "reason": "Launch", "granted_at": "#", "expires_at": "#"}]}
+    `
+  field = each("shipped_at", "granted_at", "expires_at")
+  (at, is_accepted) = each(
+    ("-000001-12-31T23:59:59Z", false),
+    ("0000-01-01T00:00:00Z", true),
+    ("9999-12-31T23:59:59.999999Z", true),
+    ("9999-12-31T23:00:00-01:00", false),
+  )
+  text = template.replace("{field}\": \"#", "{field}\": \"{at}").replace("#", format_time(hour(0)))
+  _ = parse_records(text) catch e {
+    expect not is_accepted and "{e}".ends_with("{field}\": must be in the years 0 to 9999, in UTC")
+    return
+  }
+
+  expect is_accepted
 }
 
 test "a required task holds a freeze from when it's opened until it's done" {
