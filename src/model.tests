@@ -155,6 +155,18 @@ test "each service's history and spending match the model" (seed: u64) {
   }
 }
 
+test "a team's earlier standing is the one that a report gave then" (seed: u64) {
+  world = each(World(seed), World.slow(seed))
+  catalog = world.catalog()
+  latest = Report(catalog, world.hour(150))
+  for at in Int(seed % 7) - 7..150 by 7 {
+    then = Report(catalog, world.hour(at))
+    for team in then.teams {
+      expect latest.team(team.name).standing_at(then.at) == team.standing
+    }
+  }
+}
+
 test "each team's lines end with the model's warnings, and have no others" (seed: u64) {
   world = each(World(seed), World.slow(seed))
   now = hour(Int(seed % 100) * world.pace + Int(seed / 100 % 100) % world.pace)

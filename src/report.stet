@@ -90,6 +90,22 @@ pub fn Report.new(catalog: Catalog, now: Time) -> Report {
   Report { at, teams }
 }
 
+// `name` has to be one of the catalog's teams.
+pub fn Report.team(self, name: Str) -> read TeamReport {
+  @teams.first_where(team => team.name == name) else panic("every team is reported")
+}
+
+// Where the team stood at an hour up to the report's, which saves replaying the counts again.
+pub fn TeamReport.standing_at(self, hour: Hour) -> Standing {
+  standings = @services.map(each => each.standing_at(hour))
+  standings.max_by(standing => standing.severity) else panic("a team has a service")
+}
+
+fn ServiceReport.standing_at(self, hour: Hour) -> Standing {
+  changes = @history[..@history.partition_point(change => change.at <= hour)]
+  changes.last()?.standing else :caution
+}
+
 fn services_by_team(catalog: Catalog, at: Hour) -> Map<Name, List<ServiceReport>> {
   claim are_grouped(result, catalog, at)
   claim every _, account in catalog.accounts { is_listed(result, account.service) }

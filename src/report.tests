@@ -28,6 +28,12 @@ test "a team stands where its worst service does, and thaws with its last" {
   expect teams_at(65)[0] == ("shop", :normal, none)
 }
 
+test "a later report knows where each team stood before" {
+  shop = Report(two_teams(), hour(99)).team("shop")
+  expect [0, 1, 25, 26, 30, 31, 64, 65].map(at => shop.standing_at(hour(at)))
+    == [:caution, :normal, :normal, :caution, :caution, :frozen, :frozen, :normal]
+}
+
 test "an hour that hasn't ended isn't judged" {
   expect Report(two_teams(), hour(31) - 1s) == Report(two_teams(), hour(30))
 }
