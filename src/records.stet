@@ -104,9 +104,14 @@ pub fn Exemption.covers(self, hour: Moment) -> Bool { @from <= hour < @until }
 pub fn Task.holds_freeze(self, now: Moment) -> Bool {
   claim result == (@required and @opened_at <= now and not (@done_at is some(done) and done <= now))
 
-  if not @required or now < @opened_at { return false }
-  now < (@done_at else return true)
+  @required and @is_open(now)
 }
+
+pub fn Task.is_open(self, now: Moment) -> Bool {
+  @opened_at <= now and now < (@done_at else return true)
+}
+
+pub fn Waiver.is_in_force(self, now: Moment) -> Bool { @granted_at <= now < @expires_at }
 
 // An unknown field is refused, since a misspelled threshold would silently take its default.
 pub fn parse_records(text: Str) -> Records { json.decode_strict<Records>(text) }
