@@ -4,6 +4,7 @@ import system
 import time
 import ./catalog { Catalog }
 import ./charges
+import ./gate
 import ./records
 import ./render
 import ./report { Report }
@@ -15,6 +16,7 @@ type Command =
   | standing(Inputs)  // show each standing, and the way out of each freeze
   | history(Inputs)   // list every change of standing
   | charges(Inputs)   // list who pays for each hour's failures, as CSV
+  | releases(Inputs)  // list each release with its verdict, as CSV
 
 data Inputs {
   records: cli.File,    // services, incidents, exemptions, tasks, releases and waivers, as JSON
@@ -49,6 +51,7 @@ fn run(command: Command) -> Text {
     :standing(inputs) => render.standings(Report(inputs.load(), inputs.now()))
     :history(inputs) => render.history(Report(inputs.load(), inputs.now()))
     :charges(inputs) => render.ledger(charges.ledger(inputs.load(), inputs.now()))
+    :releases(inputs) => render.releases(gate.rulings(inputs.load(), inputs.now()))
   }
 }
 

@@ -213,7 +213,7 @@ test "counts that begin while a required task is open are refused" with scenario
     counts = steady("web", 0, 2, 0) + [count("web", 2, 1000, 1), count("web", 3, 1000, 0)]
     write_inputs([service_json("web")], counts, tasks)
 
-    command = each("standing", "history", "charges")
+    command = each("standing", "history", "charges", "releases")
     at = each("2026-01-01T00:00:00Z", "2027-01-01T04:00:00Z")
     expect run_command("{command} records.json counts.csv --at {at}") == refusal(
       1,
@@ -334,8 +334,75 @@ test "every command refuses a waiver for an unknown team" with scenarios {
       `
     write_inputs([service_json("web")], [count("web", 0, 1000, 0)], waivers)
 
-    command = each("standing", "history", "charges")
+    command = each("standing", "history", "charges", "releases")
     expect run_command("{command} records.json counts.csv --at 2027-01-01T01:00:00Z")
       == refusal(1, "team shopping is named, but isn't in the records")
+  })
+}
+
+test "releases lists each verdict in turn, up to the exact time" with scenarios {
+  with_demo(() => {
+    lists = `
+      "tasks": [{"id": "T-1", "service": "web", "title": "Mend it",
+        "opened_at": "2027-01-01T02:10:00Z", "done_at": "2027-01-01T03:30:00Z"}],
+      "waivers": [
+        {"id": "W-2", "team": "shop", "reason": "Agreed launch",
+          "granted_at": "2027-01-01T01:00:00Z", "expires_at": "2027-01-01T05:00:00Z"},
+        {"id": "W-10", "team": "shop", "reason": "Agreed launch",
+          "granted_at": "2027-01-01T01:00:00Z", "expires_at": "2027-01-01T05:00:00Z"},
+        {"id": "W-3", "team": "shop", "reason": "Agreed launch",
+          "granted_at": "2027-01-01T04:10:00Z", "expires_at": "2027-01-01T04:20:00Z"}
+      ],
+      "releases": [
+        {"id": "R-9", "service": "web", "shipped_at": "2027-01-01T04:00:00Z"},
+        {"id": "R-10", "service": "web", "shipped_at": "2027-01-01T04:00:00Z"},
+        {"id": "R-1", "service": "web", "shipped_at": "2027-01-01T01:59:00Z", "emergency": true},
+        {"id": "R-2", "service": "web", "shipped_at": "2027-01-01T02:00:00Z", "emergency": true,
+          "task": "T-1"},
+        {"id": "R-3", "service": "web", "shipped_at": "2027-01-01T02:10:00Z", "task": "T-1"},
+        {"id": "R-4", "service": "web", "shipped_at": "2027-01-01T03:30:00Z", "task": "T-1"},
+        {"id": "R-11", "service": "web", "shipped_at": "2027-01-01T04:20:00Z"},
+        {"id": "R-12", "service": "web", "shipped_at": "2027-01-01T04:21:00Z"}
+      ]
+      `
+    counts = [count("web", 0, 1000, 0), count("web", 1, 900, 100)] + steady("web", 2, 4, 1000)
+    write_inputs([service_json("web")], counts, lists)
+    expect run_demo("releases", "2027-01-01T04:20:00Z") == """
+      release,service,shipped_at,standing,verdict,by
+      R-1,web,2027-01-01T01:59:00Z,normal,clear,
+      R-2,web,2027-01-01T02:00:00Z,frozen,emergency,
+      R-3,web,2027-01-01T02:10:00Z,frozen,fix,T-1
+      R-4,web,2027-01-01T03:30:00Z,frozen,waived,W-10
+      R-10,web,2027-01-01T04:00:00Z,frozen,waived,W-2
+      R-9,web,2027-01-01T04:00:00Z,frozen,breach,
+      R-11,web,2027-01-01T04:20:00Z,frozen,breach,
+
+      """
+  })
+}
+
+test "a later finding neither excuses a breach nor makes one" with scenarios {
+  with_demo(() => {
+    lists = `
+      "incidents": [{"id": "INC-1", "service": "web",
+        "from": "2027-01-01T00:00:00Z", "until": "2027-01-01T01:00:00Z",
+        "findings": [{"at_fault": "db", "found_at": "2027-01-01T02:10:00Z"}]}],
+      "releases": [
+        {"id": "R-1", "service": "web", "shipped_at": "2027-01-01T02:30:00Z"},
+        {"id": "R-2", "service": "db", "shipped_at": "2027-01-01T02:30:00Z"},
+        {"id": "R-3", "service": "web", "shipped_at": "2027-01-01T03:00:00Z"},
+        {"id": "R-4", "service": "db", "shipped_at": "2027-01-01T03:00:00Z"}
+      ]
+      `
+    counts = [count("web", 0, 900, 100)] + steady("web", 1, 4, 1000) + steady("db", 0, 4, 1000)
+    write_inputs([service_json("web"), service_json("db", "platform")], counts, lists)
+    expect run_demo("releases", "2027-01-01T04:00:00Z") == """
+      release,service,shipped_at,standing,verdict,by
+      R-1,web,2027-01-01T02:30:00Z,frozen,breach,
+      R-2,db,2027-01-01T02:30:00Z,normal,clear,
+      R-3,web,2027-01-01T03:00:00Z,normal,clear,
+      R-4,db,2027-01-01T03:00:00Z,frozen,breach,
+
+      """
   })
 }

@@ -4,6 +4,7 @@ import printf
 import unicode
 import ./budget { Policy, Usage }
 import ./charges { Charge }
+import ./gate { Ruling }
 import ./records { Task, format_time }
 import ./report { Report, ServiceReport, TeamReport }
 import ./thaw { Thaw }
@@ -59,6 +60,26 @@ pub fn ledger(charges: [Charge]) -> Text {
 
     hour = format_time(count.hour)
     writer.write_row([count.service, hour, "{count.bad}", budget, exemption, incident else ""])
+  }
+
+  writer.take_text()
+}
+
+// CSV, in which a release that shipped though it was blocked is a breach.
+pub fn releases(rulings: [Ruling]) -> Text {
+  var writer = csv.Writer.for_people(',', line_ending: :lf)
+  writer.write_row(["release", "service", "shipped_at", "standing", "verdict", "by"])
+  for Ruling { release, standing, verdict } in rulings {
+    (word, id) = match verdict {
+      :clear => ("clear", "")
+      :emergency => ("emergency", "")
+      :fix(task) => ("fix", task[..])
+      :waived(waiver) => ("waived", waiver[..])
+      :blocked => ("breach", "")
+    }
+
+    shipped_at = format_time(release.shipped_at)
+    writer.write_row([release.id, release.service, shipped_at, standing.name, word, id])
   }
 
   writer.take_text()

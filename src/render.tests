@@ -1,5 +1,5 @@
 import ./catalog { Catalog }
-import ./helpers { count, hour, incident, service, task, traffic }
+import ./helpers { count, hour, incident, release, service, task, traffic }
 import ./records { Count, Incident, Records, Service }
 
 // The lines below the table.
@@ -129,6 +129,20 @@ test "a forgotten incident that moves a later outage's charge is named" {
 test "a name in the ledger can't run as a spreadsheet's formula" {
   charge = Charge { count: count("web", 0, 1, 2), payer: :exemption("=1+1"), incident: none }
   expect ledger([charge]).contains("'=1+1")
+}
+
+test "a release is listed with its exact time" {
+  (after, printed) = each((0s, "00Z"), (500ms, "00.500Z"), (1us, "00.000001Z"))
+  var shipped = release("R", "web", 0)
+  shipped.shipped_at += after
+  ruling = Ruling { release: shipped, standing: :caution, verdict: :clear }
+  expect releases([ruling]).lines()[1] == "R,web,2027-01-01T00:00:{printed},caution,clear,"
+}
+
+test "a name in the list of releases can't run as a spreadsheet's formula" {
+  ruling = Ruling { release: release("=1+1", "web", 0), standing: :frozen, verdict: :waived("@W") }
+  expect releases([ruling]).lines()[1]
+    == `"'=1+1","web","2027-01-01T00:00:00Z","frozen","waived","'@W"`
 }
 
 test "rounding never makes overspending look as if it fits" {
