@@ -1,6 +1,6 @@
 // Whether a release may ship. Holds go by the last whole hour, and tasks and waivers by the exact
 // time, so that a repair needn't wait.
-import ./catalog { Account, Catalog }
+import ./catalog { Account, Catalog, Kind }
 import ./records { Hour, Name, Release, Time, Waiver }
 import ./report { Report }
 import ./standing { Standing }
@@ -14,12 +14,41 @@ pub data Proposal { service: Text, at: Time, task: Text? = none, emergency: Bool
 // A recorded release, with its team's standing and its verdict as it shipped.
 pub data Ruling { release: Release, standing: Standing, verdict: Verdict }
 
+// A reason to hold a release. Each names a service, and `frozen` has its earliest thaw.
+pub type Hold = frozen(Name, Hour) | no_recent_data(Name)
+
+// The holds are the team's frozen services in order of name, and then missing data.
+pub data Decision { verdict: Verdict, holds: List<Hold> }
+
+// A proposal's service or task isn't in the records.
+pub data Unknown { kind: Kind, name: Text }
+
 // What the releases so far have left. Each team's waivers are in the catalog's order.
 type Log { rulings: List<Ruling>, unused: Map<Name, List<Waiver>> }
 
 // The releases that have shipped by `now`, in order of time and then of id.
 pub fn rulings(catalog: Catalog, now: Time) -> List<Ruling> {
   Log(catalog, Report(catalog, now), now).rulings
+}
+
+// Judges a release that would ship after all those that are recorded by its time.
+pub fn decide(catalog: Catalog, proposal: Proposal) -> Decision {
+  account = catalog.accounts.get(proposal.service)
+    else fail Unknown { kind: :service, name: proposal.service }
+  if proposal.task is some(id) and not catalog.tasks.has(id) {
+    fail Unknown { kind: :task, name: id }
+  }
+
+  report = Report(catalog, proposal.at)
+  team = report.team(account.service.team)
+  var holds = team.services.filter_map(each => {
+    each.thaw.map(thaw => Hold.frozen(each.service.name, thaw.earliest))
+  })
+
+  if not has_recent_data(account, report.at) { holds.push(:no_recent_data(account.service.name)) }
+
+  log = Log(catalog, report, proposal.at)
+  Decision { verdict: log.verdict(catalog, proposal, team.standing), holds }
 }
 
 // Gives each release up to `now` its turn. `report` is for that time.

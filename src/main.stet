@@ -4,7 +4,7 @@ import system
 import time
 import ./catalog { Catalog }
 import ./charges
-import ./gate
+import ./gate { Proposal }
 import ./records
 import ./render
 import ./report { Report }
@@ -17,6 +17,7 @@ type Command =
   | history(Inputs)   // list every change of standing
   | charges(Inputs)   // list who pays for each hour's failures, as CSV
   | releases(Inputs)  // list each release with its verdict, as CSV
+  | gate(GateInputs)  // judge a release before it ships, and exit with 4 if it's blocked
 
 data Inputs {
   records: cli.File,    // services, incidents, exemptions, tasks, releases and waivers, as JSON
@@ -24,10 +25,28 @@ data Inputs {
   at: time.Timestamp?,  // report as of this time, such as 2027-01-07T09:00:00Z (default: now)
 }
 
+data GateInputs {
+  records: cli.File,    // services, incidents, exemptions, tasks, releases and waivers, as JSON
+  counts: cli.File,     // hourly good and bad requests, as CSV
+  service: Text,        // the service to release
+  task: Text?,          // the task that the release is for
+  emergency: Bool,      // it's an emergency, such as a rollback or a security patch
+  at: time.Timestamp?,  // when it would ship, such as 2027-01-07T09:00:00Z (default: now)
+}
+
 Options is cli.Cli { command as "COMMAND" }
 Inputs is cli.Cli { records as "RECORDS", counts as "COUNTS", at as "--at TIME" }
 
+GateInputs is cli.Cli {
+  records as "RECORDS",
+  counts as "COUNTS",
+  service as "--service NAME",
+  task as "--task ID",
+  at as "--at TIME"
+}
+
 type InvalidInput { message: Text }
+type Output { text: Text, exit_code: u8 }
 
 fn Inputs.load(self) -> Catalog {
   records_text = io.read_text(@records.path())
@@ -46,12 +65,25 @@ fn Inputs.load(self) -> Catalog {
 // The default is the clock and not the last count, so that stale counts show up as missing data.
 fn Inputs.now(self) -> Moment { @at?.moment() else Clock.now() }
 
-fn run(command: Command) -> Text {
-  match command {
+fn run(command: Command) -> Output {
+  text = match command {
     :standing(inputs) => render.standings(Report(inputs.load(), inputs.now()))
     :history(inputs) => render.history(Report(inputs.load(), inputs.now()))
     :charges(inputs) => render.ledger(charges.ledger(inputs.load(), inputs.now()))
     :releases(inputs) => render.releases(gate.rulings(inputs.load(), inputs.now()))
+    :gate(inputs) => return run_gate(inputs)
+  }
+
+  Output { text, exit_code: 0 }
+}
+
+fn run_gate(inputs: GateInputs) -> Output {
+  GateInputs { records, counts, service, task, emergency, at } = inputs
+  common = Inputs { records, counts, at }
+  decision = gate.decide(common.load(), Proposal { service, at: common.now(), task, emergency })
+  Output {
+    text: render.decision(decision),
+    exit_code: if decision.verdict is :blocked { 4 } else { 0 },
   }
 }
 
@@ -60,10 +92,12 @@ fn main() -> u8 {
   output = run(options.command) catch e {
     return match e {
       InvalidInput(invalid) => io.report(1, "error-budget: {system.unquoted_line(invalid.message)}")
+      gate.Unknown(unknown) =>
+        io.report(2, "error-budget: {unknown.kind.name} {unknown.name} isn't in the records")
       io.Error(reason) => io.report(2, "error-budget: {system.unquoted_line(reason.unquoted())}")
     }
   }
 
-  io.write_stdout(output) catch e { return io.report(3, "error-budget: output was lost: {e}") }
-  0
+  io.write_stdout(output.text) catch e { return io.report(3, "error-budget: output was lost: {e}") }
+  output.exit_code
 }

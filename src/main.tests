@@ -213,7 +213,7 @@ test "counts that begin while a required task is open are refused" with scenario
     counts = steady("web", 0, 2, 0) + [count("web", 2, 1000, 1), count("web", 3, 1000, 0)]
     write_inputs([service_json("web")], counts, tasks)
 
-    command = each("standing", "history", "charges", "releases")
+    command = each("standing", "history", "charges", "releases", "gate --service web")
     at = each("2026-01-01T00:00:00Z", "2027-01-01T04:00:00Z")
     expect run_command("{command} records.json counts.csv --at {at}") == refusal(
       1,
@@ -334,7 +334,7 @@ test "every command refuses a waiver for an unknown team" with scenarios {
       `
     write_inputs([service_json("web")], [count("web", 0, 1000, 0)], waivers)
 
-    command = each("standing", "history", "charges", "releases")
+    command = each("standing", "history", "charges", "releases", "gate --service web")
     expect run_command("{command} records.json counts.csv --at 2027-01-01T01:00:00Z")
       == refusal(1, "team shopping is named, but isn't in the records")
   })
@@ -404,5 +404,116 @@ test "a later finding neither excuses a breach nor makes one" with scenarios {
       R-4,db,2027-01-01T03:00:00Z,frozen,breach,
 
       """
+  })
+}
+
+fn ask_gate(options: Str) -> CommandResult { run_command("gate records.json counts.csv {options}") }
+
+fn let_through(stdout: Str) -> CommandResult { CommandResult { exit_code: 0, stdout } }
+
+test "neither caution nor another team's freeze holds a release" with scenarios {
+  with_demo(() => {
+    counts = [count("web", 0, 992, 8), count("db", 0, 900, 100)] + steady("db", 1, 3, 1000)
+    write_inputs([service_json("web"), service_json("db", "platform")], counts)
+    expect ask_gate("--service web --at 2027-01-01T03:59:00Z") == let_through("clear\n")
+  })
+}
+
+test "a blocked release exits with 4, and gives every reason" with scenarios {
+  with_demo(() => {
+    lists = `
+      "tasks": [{"id": "T-1", "service": "db", "title": "Mend it",
+        "opened_at": "2027-01-01T01:00:00Z"}],
+      "waivers": [{"id": "W-1", "team": "platform", "reason": "Agreed launch",
+        "granted_at": "2027-01-01T00:00:00Z", "expires_at": "2027-01-01T12:00:00Z"}]
+      `
+    services = [
+      service_json("web"),
+      service_json("cart"),
+      service_json("api"),
+      service_json("db", "platform"),
+    ]
+    counts = steady("web", 0, 1, 1000)
+      + steady("web", 1, 4, 0)
+      + [count("cart", 0, 980, 20), count("cart", 3, 960, 40)]
+      + steady("cart", 1, 3, 1000)
+      + [count("api", 0, 900, 100)]
+      + steady("api", 1, 4, 1000)
+      + steady("db", 0, 4, 1000)
+    write_inputs(services, counts, lists)
+    stdout = """
+      blocked
+        api is frozen until 2027-01-01T21:00:00Z at the earliest.
+        cart is frozen until 2027-01-01T13:00:00Z at the earliest.
+        web has no recent data.
+
+      """
+    expect ask_gate("--service web --task T-1 --at 2027-01-01T04:00:00Z")
+      == CommandResult { exit_code: 4, stdout }
+  })
+}
+
+test "a fix needn't wait for the hour, and comes before a waiver" with scenarios {
+  with_demo(() => {
+    lists = `
+      "tasks": [{"id": "T-1", "service": "api", "title": "Mend it",
+        "opened_at": "2027-01-01T02:20:00Z", "required": false}],
+      "waivers": [{"id": "W-1", "team": "shop", "reason": "Agreed launch",
+        "granted_at": "2027-01-01T00:00:00Z", "expires_at": "2027-01-01T12:00:00Z"}]
+      `
+    counts = steady("web", 0, 2, 1000) + [count("api", 0, 900, 100), count("api", 1, 1000, 0)]
+    write_inputs([service_json("web"), service_json("api")], counts, lists)
+    expect ask_gate("--service web --task T-1 --at 2027-01-01T02:30:00Z")
+      == let_through("fix T-1\n  api is frozen until 2027-01-01T21:00:00Z at the earliest.\n")
+  })
+}
+
+test "the gate comes after the releases that are recorded by its time" with scenarios {
+  with_demo(() => {
+    lists = `
+      "waivers": [
+        {"id": "W-1", "team": "shop", "reason": "Agreed launch",
+          "granted_at": "2027-01-01T00:00:00Z", "expires_at": "2027-01-01T12:00:00Z"},
+        {"id": "W-2", "team": "shop", "reason": "Agreed launch",
+          "granted_at": "2027-01-01T01:00:00Z", "expires_at": "2027-01-01T06:00:00Z"}
+      ],
+      "releases": [
+        {"id": "R-2", "service": "web", "shipped_at": "2027-01-01T02:16:00Z"},
+        {"id": "R-1", "service": "web", "shipped_at": "2027-01-01T02:15:00Z"}
+      ]
+      `
+    write_inputs([service_json("web")], [], lists)
+
+    // It stores nothing, so asking again uses up no waiver.
+    for _ in 0..2 {
+      expect ask_gate("--service web --at 2027-01-01T02:15:00Z")
+        == let_through("waived W-1\n  web has no recent data.\n")
+    }
+  })
+}
+
+test "an emergency is let through, and still told of the hold" with scenarios {
+  with_demo(() => {
+    web = service_json("web").replace("}}", `, "stale_after": 1}}`)
+    write_inputs([web], [count("web", 0, 1000, 0)])
+    expect ask_gate("--service web --emergency --at 2027-01-01T02:00:00Z")
+      == let_through("emergency\n  web has no recent data.\n")
+  })
+}
+
+test "without --at, the gate goes by the clock, so old counts hold a release" with scenarios {
+  with_demo(() => {
+    expect ask_gate("--service checkout")
+      == CommandResult { exit_code: 4, stdout: "blocked\n  checkout has no recent data.\n" }
+  })
+}
+
+test "an unknown service or task is a wrong option, even if nothing is held" with scenarios {
+  with_demo(() => {
+    more = "--emergency --at 2027-01-07T00:00:00Z"
+    expect ask_gate("--service shop {more}") == refusal(2, "service shop isn't in the records")
+    expect ask_gate("--service checkout --task T-9 {more}")
+      == refusal(2, "task T-9 isn't in the records")
+    expect ask_gate(more).exit_code == 2
   })
 }

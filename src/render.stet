@@ -4,7 +4,7 @@ import printf
 import unicode
 import ./budget { Policy, Usage }
 import ./charges { Charge }
-import ./gate { Ruling }
+import ./gate { Decision, Ruling }
 import ./records { Task, format_time }
 import ./report { Report, ServiceReport, TeamReport }
 import ./thaw { Thaw }
@@ -63,6 +63,24 @@ pub fn ledger(charges: [Charge]) -> Text {
   }
 
   writer.take_text()
+}
+
+// The verdict, and then each reason for a hold.
+pub fn decision(decided: Decision) -> Text {
+  verdict: Text = match decided.verdict {
+    :clear => "clear"
+    :emergency => "emergency"
+    :fix(task) => "fix {task}"
+    :waived(waiver) => "waived {waiver}"
+    :blocked => "blocked"
+  }
+
+  reasons = decided.holds.map(hold => match hold {
+    :frozen(name, thaw) => "  {name} is frozen until {format_time(thaw)} at the earliest."
+    :no_recent_data(name) => "  {name} has no recent data."
+  })
+
+  ([verdict] + reasons).map(line => "{printf.replace_control_chars(line)}\n").join("")
 }
 
 // CSV, in which a release that shipped though it was blocked is a breach.

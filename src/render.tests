@@ -145,6 +145,11 @@ test "a name in the list of releases can't run as a spreadsheet's formula" {
     == `"'=1+1","web","2027-01-01T00:00:00Z","frozen","waived","'@W"`
 }
 
+test "a name can't forge a line of the gate's answer" {
+  forged = Decision { verdict: :fix("T\nclear"), holds: [:no_recent_data("web\nclear")] }
+  expect decision(forged) == "fix T\u{fffd}clear\n  web\u{fffd}clear has no recent data.\n"
+}
+
 test "rounding never makes overspending look as if it fits" {
   policy = Policy { target: 99.9 }
   expect usage_cells(policy, Usage { good: 999_000, spent: 1000 })[..3]

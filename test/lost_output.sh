@@ -14,3 +14,10 @@ code=0
 "$PROGRAM" standing records.json counts.csv > /dev/full 2> errors || code=$?
 [ "$code" = 3 ]
 grep -q '^error-budget: output was lost' errors
+
+# Nor may a verdict that nobody saw, whichever it was.
+for flag in "" --emergency; do
+  code=0
+  "$PROGRAM" gate records.json counts.csv --service web $flag > /dev/full 2> errors || code=$?
+  [ "$code" = 3 ]
+done
