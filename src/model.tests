@@ -3,8 +3,9 @@
 import random
 import ./budget { Usage }
 import ./charges { Payer, ledger }
+import ./gate { Decision, Hold, Proposal, Ruling, Verdict }
 import ./helpers { count, hour }
-import ./records { Count, Finding, Service, format_time }
+import ./records { Count, Finding, Release, Service, format_time }
 import ./render
 import ./replay { Change }
 import ./report { Report, ServiceReport }
@@ -133,6 +134,59 @@ fn model_warnings(world: World, team: Str, now: Moment) -> List<Text> {
   }
 
   lines
+}
+
+fn model_service(world: World, name: Str) -> Service {
+  world.records.services.first_where(each => each.name == name) else panic("it's recorded")
+}
+
+fn model_is_stale(world: World, name: Str, now: Moment) -> Bool {
+  end = now.round_down(1h)
+  start = end - model_service(world, name).policy.stale_after * 1h
+  not world.counts.any(
+    each => each.service == name and each.good + each.bad > 0 and start <= each.hour < end
+  )
+}
+
+fn model_verdict(world: World, release: Release, standing: Standing, earlier: [Ruling]) -> Verdict {
+  (team, now) = (model_service(world, release.service).team, release.shipped_at)
+  if standing != :frozen and not model_is_stale(world, release.service, now) { return :clear }
+  if release.emergency { return :emergency }
+  for task in world.records.tasks {
+    if release.task != task.id or model_service(world, task.service).team != team { continue }
+    if task.opened_at <= now and not (task.done_at is some(done) and done <= now) {
+      return :fix(task.id)
+    }
+  }
+
+  usable = world.records.waivers.filter(each => {
+    each.team == team
+      and each.granted_at <= now < each.expires_at
+      and not earlier.any(ruling => ruling.verdict == :waived(each.id))
+  })
+
+  first = usable.min_by(each => (each.expires_at, each.id[..])) else return :blocked
+  :waived(first.id)
+}
+
+fn model_rulings(world: World, now: Moment) -> List<Ruling> {
+  histories = world.records.services.map(each => (each.team, model_history(world, each, now)))
+  var rulings = List<Ruling>()
+  for release in world.records.releases.sorted_by(each => (each.shipped_at, each.id[..])) {
+    if release.shipped_at > now { continue }
+
+    var standing = Standing.normal
+    for (team, history) in histories {
+      if team != model_service(world, release.service).team { continue }
+      own = history.last_where(change => change.at <= release.shipped_at)?.standing else :caution
+      if Int(own) > Int(standing) { standing = own }
+    }
+
+    verdict = model_verdict(world, release, standing, rulings)
+    rulings.push(Ruling { release, standing, verdict })
+  }
+
+  rulings
 }
 
 fn services_at(world: World, now: Moment) -> List<ServiceReport> {
@@ -318,6 +372,68 @@ test "the earliest thaw comes true in the best case, and no worse future beats i
       expect changes == report.history
     }
   }
+}
+
+test "each release has the model's standing and verdict" (seed: u64) {
+  world = each(World(seed), World.slow(seed)).with_releases(seed)
+  now = world.hour(each(random_hour(seed), last_hour))
+  expect gate.rulings(world.catalog(), now) == model_rulings(world, now)
+}
+
+// The records and counts as they stood just before a release shipped, in some other order.
+fn World.before(self, release: Release, seed: u64) -> World {
+  now = release.shipped_at
+  var past = @known_at(now), rng = random.new(seed)
+  past.counts.retain(each => each.hour + 1h <= now)
+  past.records.incidents.retain(each => each.from <= now)
+  past.records.waivers.retain(each => each.granted_at <= now)
+  past.records.releases.retain(each => (each.shipped_at, each.id[..]) < (now, release.id[..]))
+  for edit task in past.records.tasks {
+    if task.done_at is some(done) and done > now { task.done_at = none }
+  }
+
+  // Nobody could name a task that wasn't opened yet.
+  for edit earlier in past.records.releases {
+    if not past.records.tasks.any(each => earlier.task == each.id) { earlier.task = none }
+  }
+
+  rng.shuffle(edit past.records.services)
+  rng.shuffle(edit past.records.releases)
+  rng.shuffle(edit past.records.waivers)
+  past
+}
+
+test "the gate gave each release its listed verdict, from what was known as it shipped" (
+  seed: u64,
+) {
+  world = each(World(seed), World.slow(seed)).with_releases(seed)
+  for Ruling { release, standing, verdict } in gate.rulings(world.catalog(), world.hour(150)) {
+    (past, now) = (world.before(release, seed), release.shipped_at)
+    task = if past.records.tasks.any(each => release.task == each.id) { release.task } else { none }
+    proposal = Proposal { service: release.service, at: now, task, emergency: release.emergency }
+
+    team = Report(past.catalog(), now).team(model_service(world, release.service).team)
+    var holds = List<Hold>()
+    for each in team.services.sorted_by(each => each.service.name[..]) {
+      if each.thaw is some(thaw) { holds.push(:frozen(each.service.name, thaw.earliest)) }
+    }
+
+    if model_is_stale(world, release.service, now) { holds.push(:no_recent_data(release.service)) }
+    expect team.standing == standing
+    expect gate.decide(past.catalog(), proposal) == Decision { verdict, holds }
+  }
+}
+
+test "the random releases reach every verdict" {
+  rulings = List
+    .filled_by(50, seed => World(u64(seed)).with_releases(u64(seed)))
+    .flat_map(world => gate.rulings(world.catalog(), hour(last_hour)))
+  expect rulings.count(each => each.verdict is :clear and each.standing == :caution) >= 20
+  expect rulings.count(each => each.verdict is :emergency) >= 20
+  expect rulings.count(each => each.verdict is :fix(_)) >= 20
+  expect rulings.count(each => each.verdict is :waived(_)) >= 20
+  expect rulings.count(each => each.verdict is :blocked and each.standing == :frozen) >= 20
+  expect rulings.count(each => each.verdict is :blocked and each.standing != :frozen) >= 5
 }
 
 test "the random worlds reach the cases that matter" {

@@ -3,7 +3,9 @@ import random { Rng }
 import ./budget { Policy, Target, Threshold }
 import ./catalog { Catalog }
 import ./helpers { count, hour }
-import ./records { Count, Exemption, Finding, Hour, Incident, Records, Service, Task }
+import ./records {
+  Count, Exemption, Finding, Hour, Incident, Records, Release, Service, Task, Waiver,
+}
 
 pub const last_hour = 90
 
@@ -63,6 +65,44 @@ pub fn World.slow(seed: u64) -> World {
   }
 
   world
+}
+
+// Adds releases and waivers, on so few times that many of them tie, with each other and with tasks.
+pub fn World.with_releases(take self, seed: u64) -> World {
+  var rng = random.new(seed ^ 1)
+  for edit service in @records.services {
+    service.policy.stale_after = pick(edit rng, [1, 2, 3, 40]) * @pace
+  }
+
+  var times = List.filled_by(12, _ => slowed(hour(0) + rng.below(last_hour * 2) * 30m, @pace))
+  for task in @records.tasks {
+    times.extend([task.opened_at, task.done_at else task.opened_at])
+  }
+
+  for number in 0..rng.below(30) {
+    task: Text? = if @records.tasks.is_empty() { none } else { pick(edit rng, @records.tasks).id }
+    @records.releases.push(Release {
+      id: "R{number}",
+      service: pick(edit rng, names),
+      shipped_at: pick(edit rng, times),
+      task: if rng.below(2) == 0 { task } else { none },
+      emergency: rng.below(8) == 0,
+    })
+  }
+
+  for number in 0..rng.below(15) {
+    (first, second) = (pick(edit rng, times), pick(edit rng, times))
+    if first == second { continue }
+    @records.waivers.push(Waiver {
+      id: "W{number}",
+      team: pick(edit rng, @records.services).team,
+      granted_at: min(first, second),
+      expires_at: max(first, second),
+      reason: "Agreed launch",
+    })
+  }
+
+  self
 }
 
 fn slowed(at: Moment, pace: Int) -> Moment { hour(0) + (at - hour(0)) * pace }
