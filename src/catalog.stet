@@ -35,6 +35,9 @@ pub type Catalog {
     every count in account.counts { count.good > 0 or count.bad > 0 }
   }
 
+  claim every id, task in @tasks { task.id == id }
+  claim are_in_turn(@releases) and are_by_expiry(@waivers)
+
 // The accounts, before they've been sorted and checked.
 type Draft { accounts: Map<Text, Account> }
 
@@ -46,6 +49,28 @@ pub spec fn Account.is_in_order(self) -> Bool {
     and every j in 0..@blames.size {
       every i in 0..j { @blames[i].found_at <= @blames[j].found_at }
     }
+}
+
+pub spec fn are_in_turn(releases: [Release]) -> Bool {
+  every j in 0..releases.size {
+    every i in 0..j { is_before(releases[i], releases[j]) }
+  }
+}
+
+pub spec fn is_before(first: Release, second: Release) -> Bool {
+  first.shipped_at < second.shipped_at
+    or (first.shipped_at == second.shipped_at and first.id < second.id)
+}
+
+pub spec fn are_by_expiry(waivers: [Waiver]) -> Bool {
+  every j in 0..waivers.size {
+    every i in 0..j { expires_first(waivers[i], waivers[j]) }
+  }
+}
+
+pub spec fn expires_first(first: Waiver, second: Waiver) -> Bool {
+  first.expires_at < second.expires_at
+    or (first.expires_at == second.expires_at and first.id <= second.id)
 }
 
 // Whether it has all the records and counts that name its service, and no others, apart from rows
@@ -138,6 +163,13 @@ pub fn Catalog.new(records: Records, take counts: List<Count>) -> Catalog {
     every count in old counts { result.accounts.has(count.service) }
   }
 
+  claim if succeeds {
+    is_permutation(result.releases, records.releases)
+      and is_permutation(result.waivers, records.waivers)
+      and every task in records.tasks { result.tasks.get(task.id) == task }
+      and every _, task in result.tasks { records.tasks.has(task) }
+  }
+
   // A record whose service is misspelled is never just skipped.
   claim if succeeds {
     every each in records.incidents { has_service(records, each.service) }
@@ -204,14 +236,11 @@ pub fn Catalog.new(records: Records, take counts: List<Count>) -> Catalog {
   if start is some(hour) { check_start(hour, tasks) }
 
   tasks_by_id = Map.of(tasks, task => (task.id, task))
-  check_releases(releases, draft.accounts, tasks_by_id)
-  check_waivers(waivers, services)
-
   Catalog {
     accounts: draft.accounts,
+    releases: file_releases(releases, draft.accounts, tasks_by_id),
+    waivers: file_waivers(waivers, services),
     tasks: tasks_by_id,
-    releases: releases.sorted_by(release => (release.shipped_at, release.id[..])),
-    waivers: waivers.sorted_by(waiver => (waiver.expires_at, waiver.id[..])),
   }
 }
 
@@ -232,10 +261,12 @@ pub fn Catalog.account(self, name: Str) -> read Account {
 fn unknown_service(name: Str) -> Problem { :unknown(:service, name) }
 
 fn check_unique(kind: Kind, ids: [Str]) {
-  claim if succeeds { ids.all_distinct(id => id) }
+  claim succeeds == ids.all_distinct(id => id)
 
   var seen = Set<Text>()
-  for id in ids {
+  for at, id in ids {
+    invariant every each in seen { ids[..at].has(each) }
+
     if seen.has(id) { fail Problem.duplicate(kind, id) }
     seen.add(id)
   }
@@ -272,21 +303,43 @@ fn check_start(start: Moment, tasks: [Task]) {
   }
 }
 
-fn check_releases(releases: [Release], accounts: Map<Text, Account>, tasks: Map<Name, Task>) {
+fn file_releases(
+  releases: [Release],
+  accounts: Map<Text, Account>,
+  tasks: Map<Name, Task>,
+) -> List<Release> {
+  claim if succeeds { is_permutation(result, releases) and are_in_turn(result) }
+
+  // It's refused just for a repeated id, or a name that isn't recorded.
+  claim succeeds
+    == (releases.all_distinct(each => each.id) and every each in releases {
+      accounts.has(each.service) and not (each.task is some(id) and not tasks.has(id))
+    })
+
   check_unique(:release, releases.map(release => release.id[..]))
   for release in releases {
     if not accounts.has(release.service) { fail unknown_service(release.service) }
     if release.task is some(id) and not tasks.has(id) { fail Problem.unknown(:task, id) }
   }
+
+  releases.sorted_by(release => (release.shipped_at, release.id[..]))
 }
 
-fn check_waivers(waivers: [Waiver], services: [Service]) {
+fn file_waivers(waivers: [Waiver], services: [Service]) -> List<Waiver> {
+  claim if succeeds { is_permutation(result, waivers) and are_by_expiry(result) }
+  claim succeeds
+    == (waivers.all_distinct(each => each.id) and every each in waivers {
+      services.any(service => service.team == each.team) and each.granted_at < each.expires_at
+    })
+
   check_unique(:waiver, waivers.map(waiver => waiver.id[..]))
   teams = Set.of(services.map(service => service.team))
   for waiver in waivers {
     if not teams.has(waiver.team) { fail Problem.unknown(:team, waiver.team) }
     if waiver.expires_at <= waiver.granted_at { fail Problem.out_of_order(:waiver, waiver.id) }
   }
+
+  waivers.sorted_by(waiver => (waiver.expires_at, waiver.id[..]))
 }
 
 fn Draft.add_incident(edit self, incident: Incident) {
