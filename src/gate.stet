@@ -63,7 +63,7 @@ fn Log.new(catalog: Catalog, report: Report, now: Time) -> Log {
 
 fn Log.add(edit self, catalog: Catalog, report: Report, release: Release) {
   team = catalog.account(release.service).service.team
-  standing = report.team(team).standing_at(release.shipped_at.round_down(1h))
+  standing = report.standing_at(team, release.shipped_at.round_down(1h))
   verdict = @verdict(catalog, Proposal.of(release), standing)
   if verdict is :waived(id) { @unused[team].retain(waiver => waiver.id != id) }
   @rulings.push(Ruling { release, standing, verdict })

@@ -216,7 +216,7 @@ test "a team's earlier standing is the one that a report gave then" (seed: u64) 
   for at in Int(seed % 7) - 7..150 by 7 {
     then = Report(catalog, world.hour(at))
     for team in then.teams {
-      expect latest.team(team.name).standing_at(then.at) == team.standing
+      expect latest.standing_at(team.name, then.at) == team.standing
     }
   }
 }

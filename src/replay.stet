@@ -71,11 +71,18 @@ pub spec fn is_judged(history: [Change], account: Account, usage: Usage, hour: H
 
 pub spec fn last_standing(history: [Change]) -> Standing { history.last()?.standing else :caution }
 
+pub spec fn is_chronological(history: [Change]) -> Bool {
+  every j in 0..history.size {
+    every i in 0..j { history[i].at <= history[j].at }
+  }
+}
+
 // Returns the service as it stands at `end`. `postings` are its budget's, in order of time.
 pub fn replay(account: Account, postings: [Posting], end: Hour) -> Track {
   proved require account.is_in_order() and are_in_order(postings)
   claim result.policy == account.service.policy and result.tasks == account.tasks
   claim is_true_usage(result.window.usage, account, postings, end)
+  claim is_chronological(result.history)
   claim every change in result.history {
     change.at <= end and is_true_usage(change.usage, account, postings, change.at)
   }
@@ -104,6 +111,7 @@ pub fn replay(account: Account, postings: [Posting], end: Hour) -> Track {
     invariant pending.is_after(account, postings, clock)
     invariant is_next(next, track.window, pending, clock)
     invariant is_judged_until(track.history, account, postings, clock)
+    invariant is_chronological(track.history)
     invariant every change in track.history {
       change.at <= clock and is_true_usage(change.usage, account, postings, change.at)
     }

@@ -1,9 +1,13 @@
 // The library's main call, which gives every team's standing at one time.
+part proofs/report
+
 import ./budget { Usage }
 import ./catalog { Account, Catalog }
 import ./charges { Posting, are_in_order, owed, posted }
 import ./records { Hour, Name, Service, Span, Time }
-import ./replay { Change, is_judged, is_true_usage, last_standing, matches_counts, replay }
+import ./replay {
+  Change, is_chronological, is_judged, is_true_usage, last_standing, matches_counts, replay,
+}
 import ./standing { Standing }
 import ./thaw { Thaw }
 import ./warnings { Warning }
@@ -40,6 +44,7 @@ pub spec fn ServiceReport.is_right(self, catalog: Catalog, at: Hour) -> Bool {
   opaque
   account = catalog.accounts.get(@service.name) else return false
   @service == account.service
+    and is_chronological(@history)
     and @standing == last_standing(@history)
     and (@thaw is not none) == (@standing == :frozen)
     and is_on_record(@usage, catalog, account, at)
@@ -67,22 +72,36 @@ pub spec fn TeamReport.sums_up_services(self) -> Bool {
     }
 }
 
+pub spec fn Report.is_right(self, catalog: Catalog) -> Bool {
+  every team in @teams { team.sums_up_services() }
+    and every team in @teams {
+      every each in team.services {
+        each.service.team == team.name and each.is_right(catalog, @at)
+      }
+    }
+    // No service is left out, and no team is split in two, either of which could hide a freeze.
+    and every _, account in catalog.accounts {
+      @teams.any(team => team.services.any(each => each.service == account.service))
+    }
+    and @teams.all_distinct(team => team.name)
+}
+
+// Whether a report for that hour gives the team this standing.
+pub spec fn stood(catalog: Catalog, name: Str, hour: Hour, standing: Standing) -> Bool {
+  opaque
+  every report: Report {
+    if report.at == hour and report.is_right(catalog) {
+      every team in report.teams {
+        if team.name == name { team.standing == standing }
+      }
+    }
+  }
+}
+
 // Reports on the last whole hour before `now`. Nothing that's dated after that hour affects it.
 pub fn Report.new(catalog: Catalog, now: Time) -> Report {
   claim result.at == now.round_down(1h)
-  claim every team in result.teams { team.sums_up_services() }
-  claim every team in result.teams {
-    every each in team.services {
-      each.service.team == team.name and each.is_right(catalog, result.at)
-    }
-  }
-
-  // No service is left out, and no team is split in two, either of which could hide a freeze.
-  claim every _, account in catalog.accounts {
-    result.teams.any(team => team.services.any(each => each.service == account.service))
-  }
-
-  claim result.teams.all_distinct(team => team.name)
+  claim result.is_right(catalog)
 
   at: Hour = now.round_down(1h)
   var teams = services_by_team(catalog, at).map((name, services) => report_team(name, services))
@@ -92,16 +111,32 @@ pub fn Report.new(catalog: Catalog, now: Time) -> Report {
 
 // `name` has to be one of the catalog's teams.
 pub fn Report.team(self, name: Str) -> read TeamReport {
+  claim result.name == name and @teams.has(result)
+
   @teams.first_where(team => team.name == name) else panic("every team is reported")
 }
 
-// Where the team stood at an hour up to the report's, which saves replaying the counts again.
-pub fn TeamReport.standing_at(self, hour: Hour) -> Standing {
-  standings = @services.map(each => each.standing_at(hour))
-  standings.max_by(standing => standing.severity) else panic("a team has a service")
+// Where a team stood at an hour up to the report's, which saves replaying the counts again.
+pub fn Report.standing_at(self, name: Str, hour: Hour) -> Standing {
+  claim every catalog: Catalog {
+    if @is_right(catalog) and hour <= @at { stood(catalog, name, hour, result) }
+  }
+
+  team = @team(name)
+  standings = team.services.map(each => each.standing_at(hour))
+  worst = standings.max_by(standing => standing.severity) else panic("a team has a service")
+  prove every catalog: Catalog {
+    if @is_right(catalog) and hour <= @at { stood(catalog, name, hour, worst) }
+  } by {
+    worst_stood(self, catalog, team, hour, worst)
+  }
+
+  worst
 }
 
 fn ServiceReport.standing_at(self, hour: Hour) -> Standing {
+  claim if is_chronological(@history) { result == standing_after(@history, hour) }
+
   changes = @history[..@history.partition_point(change => change.at <= hour)]
   changes.last()?.standing else :caution
 }

@@ -29,8 +29,8 @@ test "a team stands where its worst service does, and thaws with its last" {
 }
 
 test "a later report knows where each team stood before" {
-  shop = Report(two_teams(), hour(99)).team("shop")
-  expect [0, 1, 25, 26, 30, 31, 64, 65].map(at => shop.standing_at(hour(at)))
+  latest = Report(two_teams(), hour(99))
+  expect [0, 1, 25, 26, 30, 31, 64, 65].map(at => latest.standing_at("shop", hour(at)))
     == [:caution, :normal, :normal, :caution, :caution, :frozen, :frozen, :normal]
 }
 
