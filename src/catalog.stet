@@ -37,6 +37,7 @@ pub type Catalog {
 
   claim every id, task in @tasks { task.id == id }
   claim are_in_turn(@releases) and are_by_expiry(@waivers)
+  claim @waivers.all_distinct(waiver => waiver.id)
 
 // The accounts, before they've been sorted and checked.
 type Draft { accounts: Map<Text, Account> }
@@ -327,6 +328,7 @@ fn file_releases(
 
 fn file_waivers(waivers: [Waiver], services: [Service]) -> List<Waiver> {
   claim if succeeds { is_permutation(result, waivers) and are_by_expiry(result) }
+  claim if succeeds { result.all_distinct(each => each.id) }
   claim succeeds
     == (waivers.all_distinct(each => each.id) and every each in waivers {
       services.any(service => service.team == each.team) and each.granted_at < each.expires_at

@@ -1,8 +1,10 @@
 // Whether a release may ship. Holds go by the last whole hour, and tasks and waivers by the exact
 // time, so that a repair needn't wait.
-import ./catalog { Account, Catalog, Kind }
+part proofs/gate
+
+import ./catalog { Account, Catalog, Kind, are_by_expiry, expires_first }
 import ./records { Hour, Name, Release, Time, Waiver }
-import ./report { Report }
+import ./report { Report, stood }
 import ./standing { Standing }
 
 // `fix` has the task's id, and `waived` the waiver's.
@@ -26,8 +28,89 @@ pub data Unknown { kind: Kind, name: Text }
 // What the releases so far have left. Each team's waivers are in the catalog's order.
 type Log { rulings: List<Ruling>, unused: Map<Name, List<Waiver>> }
 
+// The rules of README.md, with none of the code's helpers. `earlier` are the releases before it.
+pub spec fn is_due(
+  verdict: Verdict,
+  catalog: Catalog,
+  proposal: Proposal,
+  standing: Standing,
+  earlier: [Ruling],
+) -> Bool {
+  opaque
+  account = catalog.accounts.get(proposal.service) else return false
+  team = account.service.team
+  if standing != :frozen and not is_stale(account, proposal.at.round_down(1h)) {
+    return verdict is :clear
+  }
+
+  if proposal.emergency { return verdict is :emergency }
+  if proposal.task is some(id) and is_open_task(catalog, id, team, proposal.at) {
+    return verdict is :fix(named) and named == id
+  }
+
+  match verdict {
+    :waived(id) => any waiver in catalog.waivers {
+      waiver.id == id
+        and is_usable(waiver, team, proposal.at, earlier)
+        and every other in catalog.waivers {
+          if is_usable(other, team, proposal.at, earlier) { expires_first(waiver, other) }
+        }
+    }
+    :blocked => every waiver in catalog.waivers {
+      not is_usable(waiver, team, proposal.at, earlier)
+    }
+    else => false
+  }
+}
+
+pub spec fn is_stale(account: Account, end: Hour) -> Bool {
+  not account.counts.any(count => {
+    count.good + count.bad > 0
+      and count.hour < end
+      and end - count.hour <= account.service.policy.stale_after * 1h
+  })
+}
+
+pub spec fn is_open_task(catalog: Catalog, id: Str, team: Str, now: Moment) -> Bool {
+  task = catalog.tasks.get(id) else return false
+  catalog.accounts.get(task.service) is some(account)
+    and account.service.team == team
+    and task.opened_at <= now
+    and not (task.done_at is some(done) and done <= now)
+}
+
+pub spec fn is_usable(waiver: Waiver, team: Str, now: Moment, earlier: [Ruling]) -> Bool {
+  waiver.team == team
+    and waiver.granted_at <= now < waiver.expires_at
+    and not is_used(waiver.id, earlier)
+}
+
+pub spec fn is_used(id: Str, earlier: [Ruling]) -> Bool {
+  earlier.any(each => each.verdict is :waived(used) and used == id)
+}
+
+// Whether a report for the last whole hour gives the proposal's team this standing.
+pub spec fn Proposal.meets(self, catalog: Catalog, standing: Standing) -> Bool {
+  catalog.accounts.get(@service) is some(account)
+    and stood(catalog, account.service.team, @at.round_down(1h), standing)
+}
+
+// Whether each has the standing and the verdict that were due in its turn.
+pub spec fn are_right(list: [Ruling], catalog: Catalog) -> Bool {
+  every at, ruling in list {
+    Proposal.of(ruling.release).meets(catalog, ruling.standing)
+      and is_due(ruling.verdict, catalog, Proposal.of(ruling.release), ruling.standing, list[..at])
+  }
+}
+
+pub spec fn are_all_by(list: [Ruling], catalog: Catalog, now: Moment) -> Bool {
+  list.map(ruling => ruling.release) == catalog.releases.filter(each => each.shipped_at <= now)
+}
+
 // The releases that have shipped by `now`, in order of time and then of id.
 pub fn rulings(catalog: Catalog, now: Time) -> List<Ruling> {
+  claim are_all_by(result, catalog, now) and are_right(result, catalog)
+
   Log(catalog, Report(catalog, now), now).rulings
 }
 
@@ -53,8 +136,16 @@ pub fn decide(catalog: Catalog, proposal: Proposal) -> Decision {
 
 // Gives each release up to `now` its turn. `report` is for that time.
 fn Log.new(catalog: Catalog, report: Report, now: Time) -> Log {
+  proved require report.is_right(catalog) and report.at == now.round_down(1h)
+  claim are_all_by(result.rulings, catalog, now) and are_right(result.rulings, catalog)
+  claim result.has_unused(catalog)
+
   var log = Log { rulings: [], unused: catalog.waivers.group_by(waiver => waiver.team) }
-  for release in catalog.releases.filter(each => each.shipped_at <= now) {
+  shipped = catalog.releases.filter(each => each.shipped_at <= now)
+  for at, release in shipped {
+    invariant log.rulings.map(ruling => ruling.release) == shipped[..at]
+    invariant are_right(log.rulings, catalog) and log.has_unused(catalog)
+
     log.add(catalog, report, release)
   }
 
@@ -62,6 +153,12 @@ fn Log.new(catalog: Catalog, report: Report, now: Time) -> Log {
 }
 
 fn Log.add(edit self, catalog: Catalog, report: Report, release: Release) {
+  proved require report.is_right(catalog) and release.shipped_at.round_down(1h) <= report.at
+  proved require are_right(@rulings, catalog) and @has_unused(catalog)
+  claim are_right(@rulings, catalog) and @has_unused(catalog)
+  claim @rulings.map(ruling => ruling.release)
+    == (old @rulings).map(ruling => ruling.release) + [release]
+
   team = catalog.account(release.service).service.team
   standing = report.standing_at(team, release.shipped_at.round_down(1h))
   verdict = @verdict(catalog, Proposal.of(release), standing)
@@ -70,12 +167,18 @@ fn Log.add(edit self, catalog: Catalog, report: Report, release: Release) {
 }
 
 pub fn Proposal.of(release: Release) -> Proposal {
+  claim result.service == release.service and result.at == release.shipped_at
+  claim result.task == release.task and result.emergency == release.emergency
+
   Release { service, shipped_at, task, emergency, .. } = release
   Proposal { service, at: shipped_at, task, emergency }
 }
 
 // The verdict on the next release, whose team has this standing.
 fn Log.verdict(self, catalog: Catalog, proposal: Proposal, standing: Standing) -> Verdict {
+  proved require @has_unused(catalog)
+  claim is_due(result, catalog, proposal, standing, @rulings)
+
   account = catalog.account(proposal.service)
   team = account.service.team
   if standing != :frozen and has_recent_data(account, proposal.at.round_down(1h)) { return :clear }
@@ -93,6 +196,10 @@ fn Log.verdict(self, catalog: Catalog, proposal: Proposal, standing: Standing) -
 }
 
 fn has_recent_data(account: Account, hour: Hour) -> Bool {
+  proved require account.is_in_order()
+    and every count in account.counts { count.good > 0 or count.bad > 0 }
+  claim result == not is_stale(account, hour)
+
   ended = account.counts[..account.counts.partition_point(count => count.hour < hour)]
   latest = ended.last() else return false
   hour - latest.hour <= account.service.policy.stale_after * 1h
