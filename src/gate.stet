@@ -4,7 +4,7 @@ part proofs/gate
 
 import ./catalog { Account, Catalog, Kind, are_by_expiry, expires_first }
 import ./records { Hour, Name, Release, Time, Waiver }
-import ./report { Report, stood }
+import ./report { Report, TeamReport, stood }
 import ./standing { Standing }
 
 // `fix` has the task's id, and `waived` the waiver's.
@@ -107,15 +107,70 @@ pub spec fn are_all_by(list: [Ruling], catalog: Catalog, now: Moment) -> Bool {
   list.map(ruling => ruling.release) == catalog.releases.filter(each => each.shipped_at <= now)
 }
 
+// Whether anything on record could let it through a hold.
+pub spec fn has_excuse(catalog: Catalog, proposal: Proposal) -> Bool {
+  team = catalog.accounts.get(proposal.service)?.service.team else return false
+  proposal.emergency
+    or (proposal.task is some(id) and is_open_task(catalog, id, team, proposal.at))
+    or catalog.waivers.any(
+      each => each.team == team and each.granted_at <= proposal.at < each.expires_at
+    )
+}
+
+// Whether these are just the team's frozen services, each with its own thaw, and any missing data.
+pub spec fn are_holds(holds: [Hold], team: TeamReport, account: Account, end: Hour) -> Bool {
+  every hold: Hold {
+    holds.has(hold) == match hold {
+      :frozen(name, thaw) =>
+        team.services.any(each => each.service.name == name and each.thaw?.earliest == thaw)
+      :no_recent_data(name) => name == account.service.name and is_stale(account, end)
+    }
+  }
+}
+
 // The releases that have shipped by `now`, in order of time and then of id.
 pub fn rulings(catalog: Catalog, now: Time) -> List<Ruling> {
   claim are_all_by(result, catalog, now) and are_right(result, catalog)
+
+  // No waiver lets two releases through.
+  claim every j in 0..result.size {
+    every i in 0..j {
+      not (result[j].verdict is :waived(_) and result[i].verdict == result[j].verdict)
+    }
+  }
+
+  // A freeze is never broken unnoticed, and never keeps out a rollback.
+  claim every ruling in result {
+    if ruling.standing == :frozen and ruling.verdict is not :blocked {
+      has_excuse(catalog, Proposal.of(ruling.release))
+    }
+  }
+
+  claim every ruling in result {
+    not (ruling.release.emergency and ruling.verdict is :blocked)
+  }
 
   Log(catalog, Report(catalog, now), now).rulings
 }
 
 // Judges a release that would ship after all those that are recorded by its time.
 pub fn decide(catalog: Catalog, proposal: Proposal) -> Decision {
+  claim succeeds
+    == (catalog.accounts.has(proposal.service)
+      and not (proposal.task is some(id) and not catalog.tasks.has(id)))
+  claim if succeeds {
+    own = catalog.account(proposal.service)
+    reported = Report(catalog, proposal.at).team(own.service.team)
+    is_due(result.verdict, catalog, proposal, reported.standing, rulings(catalog, proposal.at))
+      and are_holds(result.holds, reported, own, proposal.at.round_down(1h))
+  }
+
+  // Nothing that's held gets through without an excuse, and nothing is held without a reason.
+  claim if succeeds { (result.verdict is :clear) == result.holds.is_empty() }
+  claim if succeeds {
+    result.holds.is_empty() or result.verdict is :blocked or has_excuse(catalog, proposal)
+  }
+
   account = catalog.accounts.get(proposal.service)
     else fail Unknown { kind: :service, name: proposal.service }
   if proposal.task is some(id) and not catalog.tasks.has(id) {
@@ -124,14 +179,26 @@ pub fn decide(catalog: Catalog, proposal: Proposal) -> Decision {
 
   report = Report(catalog, proposal.at)
   team = report.team(account.service.team)
+  proof frozen_has_thaw(catalog, report, team)
+  Decision {
+    verdict: Log(catalog, report, proposal.at).verdict(catalog, proposal, team.standing),
+    holds: holds_on(team, account, report.at),
+  }
+}
+
+fn holds_on(team: TeamReport, account: Account, hour: Hour) -> List<Hold> {
+  proved require account.is_in_order()
+    and every count in account.counts { count.good > 0 or count.bad > 0 }
+  claim are_holds(result, team, account, hour)
+  claim result.is_empty()
+    == (team.services.all(each => each.thaw is none) and not is_stale(account, hour))
+
   var holds = team.services.filter_map(each => {
     each.thaw.map(thaw => Hold.frozen(each.service.name, thaw.earliest))
   })
 
-  if not has_recent_data(account, report.at) { holds.push(:no_recent_data(account.service.name)) }
-
-  log = Log(catalog, report, proposal.at)
-  Decision { verdict: log.verdict(catalog, proposal, team.standing), holds }
+  if not has_recent_data(account, hour) { holds.push(:no_recent_data(account.service.name)) }
+  holds
 }
 
 // Gives each release up to `now` its turn. `report` is for that time.

@@ -12,3 +12,8 @@ spec fn Log.has_unused(self, catalog: Catalog) -> Bool {
         or (@unused.get(waiver.team) is some(waivers) and waivers.has(waiver))
     }
 }
+
+proof fn frozen_has_thaw(catalog: Catalog, report: Report, team: TeamReport) {
+  require report.is_right(catalog), report.teams.has(team)
+  claim (team.standing != :frozen) == team.services.all(each => each.thaw is none)
+}
