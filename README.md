@@ -2,7 +2,7 @@
 
 A library and a small command that replay hourly request counts and incidents into each service's
 rolling allowance for failure. They say which teams are in a release freeze, what each has to do to
-leave it, and how soon it could.
+leave it, and how soon it could. They also gate each release, and list those that broke a freeze.
 
     stet build
     tmp/main standing demo/records.json demo/counts.csv --at 2027-01-07T00:00:00Z
@@ -27,6 +27,7 @@ Team shop: normal
 In place of `standing`, `history` lists every change of standing, and `charges` lists who pays for
 each hour's failures, as CSV. `--at` defaults to now. The exit code is 0 for a report, even of a
 freeze, 1 for invalid records, 2 for a wrong option or an unreadable file, and 3 if output was lost.
+[`gate`](#releases) exits with 4 for a release that's blocked.
 
 ## The rules
 A service's **requests** are its good ones and the failures charged to it, over its window. Its
@@ -58,6 +59,40 @@ the first count, whatever findings or exemptions there are. The second is for an
 begun by the report's time, and has no `until` or a later one. Warnings come last under the service's
 team, in order of service and then of incident id as text.
 
+## Releases
+`gate RECORDS COUNTS --service NAME [--task ID] [--emergency] [--at TIME]` judges a release that would
+ship at TIME, after all those recorded at or before TIME. It prints the verdict, and then each reason
+for a hold. An unknown NAME or ID is a wrong option. A pipeline should ship only on exit code 0.
+
+    tmp/main gate demo/records.json demo/counts.csv --service database --task T-2 --at 2027-01-07T00:00:00Z
+
+```text
+fix T-2
+  database is frozen until 2027-01-07T16:00:00Z at the earliest.
+```
+
+A release is **held** if its team is frozen at the last whole hour, or if its own service, even a new
+one, has no data in the `stale_after` hours that end then. Its verdict is the first that fits:
+
+1. `clear`: it isn't held. Caution holds nothing.
+2. `emergency`: it's marked so, as a rollback or a security patch would be.
+3. `fix`: it names an open task, required or not, of any service of its team.
+4. `waived`: its team has an unused waiver in force. It uses up the one that expires first, and then
+   the lowest id as text.
+5. `blocked`.
+
+Here tasks and waivers go by the exact time. A task is open from `opened_at` until just before
+`done_at`, and a waiver is in force from `granted_at` until just before `expires_at`.
+
+`gate` stores nothing, so **a waiver is used up only once its release is recorded** in `releases`.
+Until then, `gate` offers the same waiver to the next release too.
+
+`releases RECORDS COUNTS [--at TIME]` lists the releases shipped at or before TIME, in order of
+`shipped_at` and then of id as text, which is the order in which they take their turns. It's CSV, with
+the columns `release,service,shipped_at,standing,verdict,by`. `standing` is the team's at that
+release, and `by` is the task of a `fix` or the waiver of a `waived`. `blocked` is written `breach`,
+and the exit code is still 0.
+
 ## The input
 Counts are CSV with the columns `service,hour,good,bad`, in any order. `hour` is when the hour
 starts. Leave out an hour that has no data. Records are JSON, as in
@@ -66,14 +101,16 @@ starts. Leave out an hour that has no data. Records are JSON, as in
 | List | Fields, with optional ones in brackets |
 |-|-|
 | `services` | `name`, `team`, `policy` |
-| a `policy` | `target` (%), [`window_days`: 28], [`caution_above`: 75], [`exit_below`: 50], [`min_coverage`: 90] |
+| a `policy` | `target` (%), [`window_days`: 28], [`caution_above`: 75], [`exit_below`: 50], [`min_coverage`: 90], [`stale_after`: 3] |
 | `incidents` | `id`, `service`, `from`, [`until`], [`findings`, each with `at_fault` and `found_at`] |
 | `exemptions` | `id`, `service`, `from`, `until`, `granted_at`, `reason` |
 | `tasks` | `id`, `service`, `title`, `opened_at`, [`done_at`], [`incident`], [`required`: true] |
+| `releases` | `id`, `service`, `shipped_at`, [`task`], [`emergency`: false] |
+| `waivers` | `id`, `team`, `granted_at`, `expires_at`, `reason` |
 
 `caution_above` and `exit_below` are whole percentages of the allowance, and `min_coverage` of the
-window's hours. Times are RFC 3339. `hour`, `from` and `until` have to be on the hour in UTC, and a
-period stops just before its `until`.
+window's hours. `stale_after` is 1 to 65,535 hours. Times are RFC 3339. `hour`, `from` and `until`
+have to be on the hour in UTC, and a period stops just before its `until`.
 
 Supply every count since a service began, and not just its current window. Nothing is kept between
 runs. The counts begin at the start of the earliest hour with data for any service. If a required task
@@ -97,6 +134,10 @@ pub fn frozen_teams(records_json: Str, counts_csv: Str, now: Time) -> List<Text>
 
 A `Report` also has each service's figures, history, thaw and warnings.
 `charges.ledger(catalog, now)` gives the charges. Both are as of the last whole hour.
+
+`gate.decide(catalog, Proposal { service: "web", at: now })` gives a release's verdict and its holds,
+and fails with `Unknown` for a service or a task that isn't recorded. `gate.rulings(catalog, now)`
+gives the recorded releases, each with its standing and verdict. A breach is `:blocked` there.
 
 ## How sure it is
 **Proved,** for any records and counts that `Catalog` accepts
@@ -124,8 +165,15 @@ A `Report` also has each service's figures, history, thaw and warnings.
 - The forecast of a thaw assumes the best hour of the whole window that it's given. If every hour is
   that good and the tasks get done, the freeze lifts at the earliest thaw. Less traffic, more failures
   or gaps in the data can't lift it sooner, while no charge is refunded.
+- Each release that has shipped is listed once, in its turn. Its standing is the one that a `Report`
+  gives its team at that time, and its verdict is the one that [the rules](#releases) give after the
+  releases before it. So a held release is let through only as an emergency, for an open task of its
+  team or by a waiver in force, no waiver lets two through, and no emergency is blocked.
+- The gate's verdict follows the same rules, after the releases that are listed by its time. Its
+  holds are just the team's frozen services, each with its own thaw, and any missing data. It's
+  `clear` exactly when there are none, and it fails only for an unknown service or task.
 
-The proofs begin after the files have been parsed, and stop at the `Report` and the ledger, before
+The proofs begin after the files have been parsed, and stop at the library's answers, before
 they're printed. They cover calls that return: overflow and a refund of more than was charged are
 checked at run time, and would stop the program.
 
@@ -134,10 +182,13 @@ checked at run time, and would stop the program.
   that later records, the order of the records and rows of zeros change nothing, that trimmed counts
   are refused only for an open task, that `standing` prints each warning once and in order, and that a
   `Report` gives the forecast the service's current window and time.
+- On the same random records: that each release's listed verdict is what the gate gives when all
+  that's dated later is left out of the records and counts, and the order of the gate's holds.
 - By examples: which of several exemptions is charged, which incident a charge names, which steps
   the way out of a freeze lists, and the order of teams and services.
 - Also by examples: that consistent records are accepted and inconsistent ones refused, reading the
   files, all that's printed, and the exit codes.
 
 The claims stand beside the code, and their lemmas are in src/proofs/. A year of counts for 100
-services takes about a second, and under 250 MB.
+services takes about a second, and under 250 MB. So do `gate` and `releases`, with 50,000 releases and
+5,000 waivers as well.
