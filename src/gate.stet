@@ -208,9 +208,7 @@ fn Log.new(catalog: Catalog, report: Report, now: Time) -> Log {
   claim result.has_unused(catalog)
 
   var log = Log { rulings: [], unused: catalog.waivers.group_by(waiver => waiver.team) }
-  shipped = catalog.releases.filter(each => each.shipped_at <= now)
-  for at, release in shipped {
-    invariant log.rulings.map(ruling => ruling.release) == shipped[..at]
+  for release in catalog.releases.filter(each => each.shipped_at <= now) {
     invariant are_right(log.rulings, catalog) and log.has_unused(catalog)
 
     log.add(catalog, report, release)

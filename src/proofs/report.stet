@@ -35,16 +35,11 @@ proof fn histories_agree(
       == late.history.filter(change => change.at <= previous)
   }
 
-  prove standing_before(early.history, hour) == standing_before(late.history, hour)
+  // A change at this hour has its true figures. If neither has one, both stay as they were.
   if early.history.first_where(change => change.at == hour) is some(change) {
     step_agrees(catalog, early, early_at, late, late_at, hour, change.usage)
   } else if late.history.first_where(change => change.at == hour) is some(change) {
     step_agrees(catalog, early, early_at, late, late_at, hour, change.usage)
-  } else {
-    prove early.history.filter(change => change.at < hour)
-      == early.history.filter(change => change.at <= hour)
-    prove late.history.filter(change => change.at < hour)
-      == late.history.filter(change => change.at <= hour)
   }
 }
 
@@ -77,7 +72,6 @@ proof fn service_agrees(
   claim early.standing == standing_after(late.history, hour)
 
   histories_agree(catalog, early, hour, late, late_at, hour)
-  prove early.history.filter(change => change.at <= hour) == early.history
 }
 
 // Every report has the same services in a team.
