@@ -47,6 +47,7 @@
 - A waiver's team has to be spelled just as a service spells it, and its reason can't be blank.
 - A release may name any recorded task. One that isn't open, or is another team's, just doesn't make it a fix.
 - Releases, tasks and waivers are timed to the microsecond, and anything finer is dropped. `shipped_at` is printed in UTC, with any fraction of a second.
+- Services and policies have no dates, so editing a policy or a service's team judges past releases afresh. A new service is in caution until its first count, so its team's earlier releases are listed with that standing at best.
 - `stale_after` may be longer than the window. A count for the hour that's still running isn't recent data.
 - Invalid records exit 1 even if `--service` or `--task` is unknown too, and lost output exits 3 whatever the verdict.
 - The counts needn't end with a line break, so a file that's cut off inside its last number is read as it stands.
