@@ -1,7 +1,8 @@
 # Notes
 
 ## Open questions
-- Should a count that's supplied late change a release's verdict? Counts don't say when they arrived, so it does, as it changes the history. A release that `gate` waived for missing data is then listed as clear, and its waiver is free for another.
+- Should retiring a frozen service lift its team's freeze? The ticket on retiring leaves a service out from `retired_at` on, but doesn't name rules 3 and 6, which that would break. So a service that's frozen then stays, and holds its team, until it thaws in the usual way. That takes counts, so one that's shut down while frozen still blocks its team for good. If it shouldn't, do its required tasks have to be done first?
+- Should `standing` stop warning of a retired service's incidents? That ticket doesn't name rule 9 either, so it still warns of them, though it leaves the service out.
 
 ## Rules that must always hold
 1. Each failed request is charged to exactly one budget, or to a recorded exemption.
@@ -16,6 +17,8 @@
 10. A held release is let through only as an emergency, for an open task of its team, or by a waiver in force.
 11. No waiver lets two recorded releases through.
 12. Each release is listed with the verdict that `gate` would have given just as it shipped. Nothing dated later changes it.
+13. Where the records are accepted, retiring a service changes no charge, and no answer for an earlier time.
+14. Retiring a service changes no other service's standing or figures.
 
 ## Other rules
 - Spending exactly the allowance meets the target, and doesn't freeze. Each threshold has to be passed, not just reached.
@@ -47,7 +50,11 @@
 - A waiver's team has to be spelled just as a service spells it, and its reason can't be blank.
 - A release may name any recorded task. One that isn't open, or is another team's, just doesn't make it a fix.
 - Releases, tasks and waivers are timed to the microsecond, and anything finer is dropped. `shipped_at` is printed in UTC, with any fraction of a second.
-- Services and policies have no dates, so editing a policy or a service's team judges past releases afresh. A new service is in caution until its first count, so its team's earlier releases are listed with that standing at best.
+- A service's team and policy have no dates, so editing either judges past releases afresh. A new service is in caution until its first count, so its team's earlier releases are listed with that standing at best.
+- A service that freezes in the hour that ends at its `retired_at` stays too. The thaw of a service that stayed is its last line in `history`, and it's left out from that hour on.
+- A `retired_at` may be in the past. Its team's releases since then are judged afresh, and a freeze that began after it never happened.
+- A retired service can still be blamed, and `charges` names its budget, but once it has left no standing feels the charge. Its open tasks still make its team's releases fixes, and a team with no service left may still have waivers.
+- `gate` refuses a retired service even for an emergency, or while it's still frozen. It says so ahead of an unknown `--task`.
 - `stale_after` may be longer than the window. A count for the hour that's still running isn't recent data.
 - Invalid records exit 1 even if `--service` or `--task` is unknown too, and lost output exits 3 whatever the verdict.
 - The counts needn't end with a line break, so a file that's cut off inside its last number is read as it stands.

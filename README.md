@@ -93,6 +93,10 @@ the columns `release,service,shipped_at,standing,verdict,by`. `standing` is the 
 release, and `by` is the task of a `fix` or the waiver of a `waived`. `blocked` is written `breach`,
 and the exit code is still 0.
 
+Counts don't say when they arrived, so **a count that's supplied late can change a listed verdict**.
+A release that `gate` waived for missing data may then be listed as `clear`, which frees its waiver
+for another.
+
 ## The input
 Counts are CSV with the columns `service,hour,good,bad`, in any order. `hour` is when the hour
 starts. Leave out an hour that has no data. Records are JSON, as in
