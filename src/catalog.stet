@@ -132,6 +132,7 @@ pub type Problem =
   | conflicting_findings(Text, Text)
   | two_team_spellings(Text, Text)
   | task_before_counts(Text, Moment)
+  | release_when_retired(Text, Text)
 
 pub fn Problem.message(self) -> Text {
   match self {
@@ -145,6 +146,7 @@ pub fn Problem.message(self) -> Text {
       "services {first} and {second} spell one team's name in different ways"
     :task_before_counts(id, start) =>
       "the counts begin at {format_time(start)}, when required task {id} was already open"
+    :release_when_retired(id, name) => "release {id} shipped when {name} was already retired"
   }
 }
 
@@ -311,15 +313,21 @@ fn file_releases(
 ) -> List<Release> {
   claim if succeeds { is_permutation(result, releases) and are_in_turn(result) }
 
-  // It's refused just for a repeated id, or a name that isn't recorded.
+  // It's refused just for a repeated id, a name that isn't recorded, or a service that was retired.
   claim succeeds
     == (releases.all_distinct(each => each.id) and every each in releases {
-      accounts.has(each.service) and not (each.task is some(id) and not tasks.has(id))
+      accounts.get(each.service) is some(account)
+        and not account.service.is_retired(each.shipped_at)
+        and not (each.task is some(id) and not tasks.has(id))
     })
 
   check_unique(:release, releases.map(release => release.id[..]))
   for release in releases {
-    if not accounts.has(release.service) { fail unknown_service(release.service) }
+    account = accounts.get(release.service) else fail unknown_service(release.service)
+    if account.service.is_retired(release.shipped_at) {
+      fail Problem.release_when_retired(release.id, release.service)
+    }
+
     if release.task is some(id) and not tasks.has(id) { fail Problem.unknown(:task, id) }
   }
 

@@ -1,4 +1,4 @@
-import ./helpers { count, exemption, hour, incident, release, service, task, waiver }
+import ./helpers { count, exemption, hour, incident, release, retired, service, task, waiver }
 
 fn web_and_db() -> Records { Records { services: [service("web"), service("db")] } }
 
@@ -133,6 +133,16 @@ test "a release has its own id, and a service and a task that are recorded" {
   expect with_releases([first, release("R", "db", 1)]) fails :duplicate(:release, "R")
   expect with_releases([release("R", "x", 0)]) fails :unknown(:service, "x")
   expect with_releases([Release { ..first, task: "T" }]) fails :unknown(:task, "T")
+}
+
+test "a release has to ship before its own service is retired" {
+  services: List<Service> = [service("web"), retired("old", 5)]
+  last = Release { ..release("R", "old", 0), shipped_at: hour(5) - 1us }
+  releases: List<Release> = [last, release("S", "web", 6)]
+  expect Catalog(Records { services, releases }, []).releases == releases
+
+  late = Release { ..release("R", "old", each(5, 6)), emergency: each(false, true) }
+  expect Catalog(Records { services, releases: [late] }, []) fails :release_when_retired("R", "old")
 }
 
 test "a waiver has its own id, a team that's recorded, and some time in force" {

@@ -9,6 +9,10 @@ pub fn service(name: Str, team: Str = "shop", window_days: Days = 1) -> Service 
   Service { name, team, policy: Policy { target: 90, window_days } }
 }
 
+pub fn retired(name: Str, at: Int, team: Str = "shop") -> Service {
+  Service { ..service(name, team), retired_at: hour(at) }
+}
+
 pub fn count(name: Str, at: Int, good: Tally, bad: Tally) -> Count {
   Count { service: name, hour: hour(at), good, bad }
 }

@@ -1,6 +1,6 @@
 // These tests run the real main on a simulated machine.
 import server/scenarios { CommandResult, run_command, write_file }
-import ./helpers { count }
+import ./helpers { count, hour }
 import ./records { Count, format_time }
 
 const demo_records: [u8] = embed "../demo/records.json"
@@ -515,5 +515,46 @@ test "an unknown service or task is a wrong option, even if nothing is held" wit
     expect ask_gate("--service checkout --task T-9 {more}")
       == refusal(2, "task T-9 isn't in the records")
     expect ask_gate(more).exit_code == 2
+  })
+}
+
+fn retired_json(name: Str, at: Int, team: Str = "shop") -> Text {
+  field = `"retired_at": "` + format_time(hour(at)) + `"`
+  service_json(name, team).replace(`"policy"`, field + `, "policy"`)
+}
+
+// shop keeps web, and retires old, which is in caution from hour 2. office retires fax at hour 1.
+fn write_retirements(old_retired_at: Int, later_counts: [Count] = [], more: Str = "") {
+  services = [
+    service_json("web"),
+    retired_json("old", old_retired_at),
+    retired_json("fax", 1, "office"),
+  ]
+  counts = steady("web", 0, 3, 1000)
+    + [count("old", 0, 1000, 0), count("old", 1, 984, 16), count("fax", 0, 999, 1)]
+  write_inputs(services, counts + later_counts, more)
+}
+
+test "every command refuses a release of a service that was retired" with scenarios {
+  with_demo(() => {
+    releases = `"releases": [{"id": "R-7", "service": "old", "shipped_at": "2027-01-01T02:00:00Z"}]`
+    write_retirements(2, more: releases)
+
+    command = each("standing", "history", "charges", "releases", "gate --service old")
+    at = each("2027-01-01T01:00:00Z", "2027-01-01T04:00:00Z")
+    expect run_command("{command} records.json counts.csv --at {at}")
+      == refusal(1, "release R-7 shipped when old was already retired")
+  })
+}
+
+test "a retired service keeps its charges, and may have stray counts" with scenarios {
+  with_demo(() => {
+    write_retirements(2, [count("old", 2, 5, 0)])
+    expect run_demo("charges", "2027-01-01T03:00:00Z") == """
+      service,hour,failed,budget,exemption,incident
+      fax,2027-01-01T00:00:00Z,1,fax,,
+      old,2027-01-01T01:00:00Z,16,old,,
+
+      """
   })
 }

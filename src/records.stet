@@ -29,7 +29,7 @@ pub spec fn Span.has(self, hour: Moment) -> Bool { hour < @end and @end - hour <
 // The requests that a service handled in the hour that starts at `hour`.
 pub data Count { service: Name, hour: CountedHour, good: Tally, bad: Tally }
 
-pub data Service { name: Name, team: Name, policy: Policy }
+pub data Service { name: Name, team: Name, retired_at: CountedHour? = none, policy: Policy }
 
 // A period in which a service failed. It has no `until` while it's still going on.
 pub data Incident {
@@ -93,6 +93,12 @@ pub fn Count.has_data(self) -> Bool {
   claim result == (@good + @bad > 0)
 
   @good > 0 or @bad > 0
+}
+
+pub fn Service.is_retired(self, now: Moment) -> Bool {
+  claim result == (@retired_at is some(retired) and retired <= now)
+
+  now >= (@retired_at else return false)
 }
 
 pub fn Incident.covers(self, hour: Moment) -> Bool {

@@ -80,6 +80,27 @@ test "the times of a release and a waiver are in the years 0 to 9999" {
   expect is_accepted
 }
 
+fn retirement_error(at: Str) -> Text {
+  text = `{"services": [{"name": "a", "team": "b", "retired_at": "#", "policy": {"target": 99}}]}`
+  _ = parse_records(text.replace("#", at)) catch e { return "{e}" }
+  "accepted"
+}
+
+test "retired_at is on the hour in UTC, in the years 0 to 9999" {
+  for at in ["0000-01-01T00:00:00Z", "2027-01-01T07:30:00+05:30", "9999-12-31T23:00:00Z"] {
+    expect retirement_error(at) == "accepted"
+  }
+
+  for at in ["2027-01-01T00:00:00.000001Z", "2027-01-01T07:00:00+05:30"] {
+    expect retirement_error(at) == `"services[0].retired_at": must be on the hour, in UTC`
+  }
+
+  for at in ["-000001-12-31T23:00:00Z", "9999-12-31T23:00:00-01:00"] {
+    expect retirement_error(at)
+      == `"services[0].retired_at": must be in the years 0 to 9999, in UTC`
+  }
+}
+
 test "a required task holds a freeze from when it's opened until it's done" {
   postmortem = task("T1", "web", 2, 4)
   expect [1, 2, 3, 4].map(at => postmortem.holds_freeze(hour(at))) == [false, true, true, false]
