@@ -25,6 +25,9 @@ pub data Decision { verdict: Verdict, holds: List<Hold> }
 // A proposal's service or task isn't in the records.
 pub data Unknown { kind: Kind, name: Text }
 
+// A proposal's service is retired by its time.
+pub data Retired { service: Text }
+
 // What the releases so far have left. Each team's waivers are in the catalog's order.
 type Log { rulings: List<Ruling>, unused: Map<Name, List<Waiver>> }
 
@@ -156,7 +159,8 @@ pub fn rulings(catalog: Catalog, now: Time) -> List<Ruling> {
 // Judges a release that would ship after all those that are recorded by its time.
 pub fn decide(catalog: Catalog, proposal: Proposal) -> Decision {
   claim succeeds
-    == (catalog.accounts.has(proposal.service)
+    == (catalog.accounts.get(proposal.service) is some(named)
+      and not named.service.is_retired(proposal.at)
       and not (proposal.task is some(id) and not catalog.tasks.has(id)))
   claim if succeeds {
     own = catalog.account(proposal.service)
@@ -173,6 +177,7 @@ pub fn decide(catalog: Catalog, proposal: Proposal) -> Decision {
 
   account = catalog.accounts.get(proposal.service)
     else fail Unknown { kind: :service, name: proposal.service }
+  if account.service.is_retired(proposal.at) { fail Retired { service: proposal.service } }
   if proposal.task is some(id) and not catalog.tasks.has(id) {
     fail Unknown { kind: :task, name: id }
   }

@@ -94,6 +94,7 @@ fn main() -> u8 {
       InvalidInput(invalid) => io.report(1, "error-budget: {system.unquoted_line(invalid.message)}")
       gate.Unknown(unknown) =>
         io.report(2, "error-budget: {unknown.kind.name} {unknown.name} isn't in the records")
+      gate.Retired(retired) => io.report(2, "error-budget: service {retired.service} is retired")
       io.Error(reason) => io.report(2, "error-budget: {system.unquoted_line(reason.unquoted())}")
     }
   }

@@ -558,3 +558,14 @@ test "a retired service keeps its charges, and may have stray counts" with scena
       """
   })
 }
+
+test "a service is a wrong option for the gate from the moment it's retired" with scenarios {
+  with_demo(() => {
+    write_retirements(2)
+    expect ask_gate("--service old --at 2027-01-01T01:59:59.999999Z") == let_through("clear\n")
+
+    at = each("2027-01-01T02:00:00Z", "2028-01-01T00:00:00Z")
+    expect ask_gate("--service old --at {at}{each("", " --emergency", " --task T-9")}")
+      == refusal(2, "service old is retired")
+  })
+}
