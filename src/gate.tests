@@ -1,4 +1,4 @@
-import ./helpers { count, hour, release, service, task, traffic, waiver }
+import ./helpers { count, hour, release, retired, service, task, traffic, waiver }
 import ./records { Count, Records, Task }
 
 // web and api are shop's, and db is storage's. api freezes its team from hour 31 until hour 55.
@@ -94,4 +94,47 @@ test "only a release that has no other way through uses up a waiver" {
 
   expect verdicts(catalog_with(releases, [waiver("W", "shop", 0, 99)], [task("T", "web", 10)]))
     == [:clear, :emergency, :fix("T"), :waived("W")]
+}
+
+test "a team with no service left still has its releases listed" {
+  records = Records {
+    services: [retired("web", 9)],
+    releases: shipped([hour(0), hour(8)]),
+    waivers: [waiver("W", "shop", 0, 99)],
+  }
+
+  expect verdicts(Catalog(records, traffic("web", 0, 9))) == [:waived("W"), :clear]
+}
+
+// api would freeze at hour 31, and its failures leave the window at hour 55.
+fn with_api_retired(at: Int, counted_until: Int, take tasks: List<Task> = []) -> Catalog {
+  Catalog(
+    Records {
+      services: [service("web"), retired("api", at)],
+      tasks,
+      releases: shipped([hour(40), hour(54), hour(55), hour(60), hour(98)]),
+    },
+    traffic("web", 0, 99) + traffic("api", 0, counted_until, [(30, 300), (90, 300)]),
+  )
+}
+
+test "retiring a frozen service doesn't lift its team's freeze" {
+  catalog = with_api_retired(each(31, 35), 35)
+  expect verdicts(catalog) == [Verdict.blocked; 5]
+  expect decide(catalog, Proposal { service: "web", at: hour(35) })
+    == Decision { verdict: :blocked, holds: [:frozen("api", hour(55))] }
+  expect decide(catalog, Proposal { service: "api", at: hour(35) }) fails Retired { service: "api" }
+}
+
+test "a service that's retired while frozen leaves for good once it has thawed" {
+  expect verdicts(with_api_retired(35, 99)) == [:blocked, :blocked, :clear, :clear, :clear]
+  expect verdicts(with_api_retired(35, 99, [task("T", "api", 32, 60)]))
+    == [:blocked, :blocked, :blocked, :clear, :clear]
+}
+
+test "a retired service's stray failures and open tasks hold nothing, but a task makes a fix" {
+  catalog = with_api_retired(30, 99, [task("T", "api", 20)])
+  expect verdicts(catalog) == [Verdict.clear; 5]
+  expect decide(catalog, Proposal { service: "web", at: hour(200), task: "T" })
+    == Decision { verdict: :fix("T"), holds: [:no_recent_data("web")] }
 }

@@ -569,3 +569,69 @@ test "a service is a wrong option for the gate from the moment it's retired" wit
       == refusal(2, "service old is retired")
   })
 }
+
+test "standing leaves out a retired service, and a team with none left" with scenarios {
+  with_demo(() => {
+    write_retirements(2)
+    expect run_demo("standing", "2027-01-01T01:59:00Z") == """
+      Standings at 2027-01-01T01:00:00Z
+
+      team  service  standing  target  allowance  spent  used  hours with data
+      shop  old      normal       99%       10.0      0  0.0%              1/1
+      shop  web      normal       99%       10.0      0  0.0%              1/1
+
+      Team shop: normal
+
+      """
+    expect run_demo("standing", "2027-01-01T02:00:00Z") == """
+      Standings at 2027-01-01T02:00:00Z
+
+      team  service  standing  target  allowance  spent  used  hours with data
+      shop  web      normal       99%       20.0      0  0.0%              2/2
+
+      Team shop: normal
+
+      """
+  })
+}
+
+test "a retired service's history ends with its last hour" with scenarios {
+  with_demo(() => {
+    write_retirements(2)
+    expect run_demo("history", "2027-01-01T03:00:00Z") == """
+      time                  service  standing  allowance  spent   used  hours with data
+      2027-01-01T01:00:00Z  fax      normal         10.0      1  10.0%              1/1
+      2027-01-01T01:00:00Z  old      normal         10.0      0   0.0%              1/1
+      2027-01-01T01:00:00Z  web      normal         10.0      0   0.0%              1/1
+      2027-01-01T02:00:00Z  old      caution        20.0     16  80.0%              2/2
+
+      """
+  })
+}
+
+test "a retired service doesn't freeze its team as its window empties" with scenarios {
+  with_demo(() => {
+    write_retirements(2, [count("web", 25, 1000, 0)])
+    expect ask_gate("--service web --at 2027-01-02T02:00:00Z") == let_through("clear\n")
+  })
+}
+
+test "a retired service counts for its team's earlier releases only" with scenarios {
+  with_demo(() => {
+    releases = `
+      "releases": [
+        {"id": "R-1", "service": "old", "shipped_at": "2027-01-01T02:59:59Z"},
+        {"id": "R-2", "service": "web", "shipped_at": "2027-01-01T02:59:59Z"},
+        {"id": "R-3", "service": "web", "shipped_at": "2027-01-01T03:00:00Z"}
+      ]
+      `
+    write_retirements(3, more: releases)
+    expect run_demo("releases", "2027-01-01T04:00:00Z") == """
+      release,service,shipped_at,standing,verdict,by
+      R-1,old,2027-01-01T02:59:59Z,caution,clear,
+      R-2,web,2027-01-01T02:59:59Z,caution,clear,
+      R-3,web,2027-01-01T03:00:00Z,normal,clear,
+
+      """
+  })
+}

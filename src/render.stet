@@ -5,7 +5,8 @@ import unicode
 import ./budget { Policy, Usage }
 import ./charges { Charge }
 import ./gate { Decision, Ruling }
-import ./records { Task, format_time }
+import ./records { Service, Task, format_time }
+import ./replay { Change }
 import ./report { Report, ServiceReport, TeamReport }
 import ./thaw { Thaw }
 import ./warnings { Warning }
@@ -35,17 +36,21 @@ pub fn standings(report: Report) -> Text {
 pub fn history(report: Report) -> Text {
   var rows = List<List<Text>>()
   for team in report.teams {
-    for each in team.services {
-      for change in each.history {
-        cells: List<Text> = [format_time(change.at), each.service.name, change.standing.name]
-        rows.push(cells + usage_cells(each.service.policy, change.usage))
-      }
-    }
+    for each in team.services { rows.append(history_rows(each.service, each.history)) }
   }
+
+  for each in report.retirements { rows.append(history_rows(each.service, each.history)) }
 
   rows.sort()
   rows.insert(0, ["time", "service", "standing"] + usage_headings)
   format_table(rows)
+}
+
+fn history_rows(service: Service, changes: [Change]) -> List<List<Text>> {
+  changes.map(change => {
+    cells: List<Text> = [format_time(change.at), service.name, change.standing.name]
+    cells + usage_cells(service.policy, change.usage)
+  })
 }
 
 // CSV, in which each row names either a budget or an exemption.

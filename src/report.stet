@@ -12,8 +12,8 @@ import ./standing { Standing }
 import ./thaw { Thaw }
 import ./warnings { Warning }
 
-// Teams and services are in order of name.
-pub data Report { at: Hour, teams: List<TeamReport> }
+// Teams and services are in order of name. A team with no service left isn't listed.
+pub data Report { at: Hour, teams: List<TeamReport>, retirements: List<Retirement> }
 
 pub data TeamReport {
   name: Name,
@@ -29,6 +29,13 @@ pub data ServiceReport {
   history: List<Change>,
   thaw: Thaw?,  // none unless the service is frozen
   warnings: List<Warning>,
+}
+
+// A service that has left the standings.
+pub data Retirement {
+  service: Service,
+  left_at: Hour,  // its `retired_at`, or its thaw if it was frozen then
+  history: List<Change>,
 }
 
 // Whether the counts and the ledger give these figures, for the window that ends at `end`.
@@ -104,49 +111,65 @@ pub fn Report.new(catalog: Catalog, now: Time) -> Report {
   claim result.is_right(catalog)
 
   at: Hour = now.round_down(1h)
-  var teams = services_by_team(catalog, at).map((name, services) => report_team(name, services))
+  (by_team, retirements) = report_services(catalog, at)
+  var teams = by_team.map((name, services) => report_team(name, services))
   teams.sort_by(team => team.name[..])
-  Report { at, teams }
+  Report { at, teams, retirements }
 }
 
-// `name` has to be one of the catalog's teams.
+// `name` has to be a team that has a service left.
 pub fn Report.team(self, name: Str) -> read TeamReport {
   claim result.name == name and @teams.has(result)
 
-  @teams.first_where(team => team.name == name) else panic("every team is reported")
+  @teams.first_where(team => team.name == name) else panic("the team has a service left")
 }
 
 // Where a team stood at an hour up to the report's, which saves replaying the counts again.
+// It has to have had a service left at that hour.
 pub fn Report.standing_at(self, name: Str, hour: Hour) -> Standing {
   claim every catalog: Catalog {
     if @is_right(catalog) and hour <= @at { stood(catalog, name, hour, result) }
   }
 
-  team = @team(name)
-  standings = team.services.map(each => each.standing_at(hour))
+  team = @teams.first_where(each => each.name == name)
+  var standings = List<Standing>()
+  if team is some(found) {
+    standings = found.services.map(each => standing_in(each.history, hour))
+  }
+
+  for each in @retirements {
+    if hour < each.left_at and each.service.team == name {
+      standings.push(standing_in(each.history, hour))
+    }
+  }
+
   worst = standings.max_by(standing => standing.severity) else panic("a team has a service")
   prove every catalog: Catalog {
     if @is_right(catalog) and hour <= @at { stood(catalog, name, hour, worst) }
   } by {
-    worst_stood(self, catalog, team, hour, worst)
+    worst_stood(self, catalog, @team(name), hour, worst)
   }
 
   worst
 }
 
-fn ServiceReport.standing_at(self, hour: Hour) -> Standing {
-  claim if is_chronological(@history) { result == standing_after(@history, hour) }
+fn standing_in(history: [Change], hour: Hour) -> Standing {
+  claim if is_chronological(history) { result == standing_after(history, hour) }
 
-  changes = @history[..@history.partition_point(change => change.at <= hour)]
+  changes = history[..history.partition_point(change => change.at <= hour)]
   changes.last()?.standing else :caution
 }
 
-fn services_by_team(catalog: Catalog, at: Hour) -> Map<Name, List<ServiceReport>> {
-  claim are_grouped(result, catalog, at)
-  claim every _, account in catalog.accounts { is_listed(result, account.service) }
+// Each team's remaining services, and those that have left.
+fn report_services(
+  catalog: Catalog,
+  at: Hour,
+) -> (Map<Name, List<ServiceReport>>, List<Retirement>) {
+  claim are_grouped(result.0, catalog, at)
+  claim every _, account in catalog.accounts { is_listed(result.0, account.service) }
 
   postings = charges.postings(catalog)
-  var by_team = Map<Name, List<ServiceReport>>()
+  var by_team = Map<Name, List<ServiceReport>>(), retirements = List<Retirement>()
   for name, account in catalog.accounts {
     invariant are_grouped(by_team, catalog, at)
     invariant every other, done in catalog.accounts {
@@ -154,10 +177,32 @@ fn services_by_team(catalog: Catalog, at: Hour) -> Map<Name, List<ServiceReport>
     }
 
     report = report_service(proof_only(catalog), account, postings[name], at)
-    by_team.get_or_insert(account.service.team, []).push(report)
+    if report.retirement(at) is some(retirement) {
+      retirements.push(retirement)
+    } else {
+      by_team.get_or_insert(account.service.team, []).push(report)
+    }
   }
 
-  by_team
+  (by_team, retirements)
+}
+
+// Returns none unless the service has left by `at`, which is this report's hour.
+fn ServiceReport.retirement(self, at: Hour) -> Retirement? {
+  left_at = try @leaving_hour(at)
+  Retirement {
+    service: @service,
+    left_at,
+    history: @history.filter(change => change.at <= left_at),
+  }
+}
+
+// Retiring is no way out of a freeze, so a service that's frozen then stays until it thaws.
+fn ServiceReport.leaving_hour(self, at: Hour) -> Hour? {
+  retired_at = try @service.retired_at
+  if at < retired_at { return none }
+  if standing_in(@history, retired_at) != :frozen { return retired_at }
+  @history.first_where(change => retired_at < change.at and change.standing != :frozen)?.at
 }
 
 spec fn are_grouped(by_team: Map<Name, List<ServiceReport>>, catalog: Catalog, at: Hour) -> Bool {
