@@ -7,7 +7,7 @@ import ./charges { Charge }
 import ./gate { Decision, Ruling }
 import ./records { Service, Task, format_time }
 import ./replay { Change }
-import ./report { Report, ServiceReport, TeamReport }
+import ./report { Report, Retirement, ServiceReport, TeamReport }
 import ./thaw { Thaw }
 import ./warnings { Warning }
 
@@ -23,12 +23,10 @@ pub fn standings(report: Report) -> Text {
     }
   }
 
+  lines = report.teams.flat_map(team => team_lines(team) + team_warnings(team, report.retirements))
+    + former_teams_warnings(report)
   var text = "Standings at {format_time(report.at)}\n\n{format_table(rows)}\n"
-  for team in report.teams {
-    lines = team_lines(team) + team.services.flat_map(each => warning_lines(each))
-    for line in lines { text.add("{printf.replace_control_chars(line)}\n") }
-  }
-
+  for line in lines { text.add("{printf.replace_control_chars(line)}\n") }
   text
 }
 
@@ -166,10 +164,32 @@ fn thaw_lines(report: ServiceReport, thaw: Thaw) -> List<Text> {
   lines
 }
 
-fn warning_lines(report: ServiceReport) -> List<Text> {
-  name = report.service.name
+// In order of service, whether or not it has left.
+fn team_warnings(team: TeamReport, retirements: [Retirement]) -> List<Text> {
+  var by_service = team.services.map(each => (each.service.name, each.warnings))
+  for each in retirements {
+    if each.service.team == team.name { by_service.push((each.service.name, each.warnings)) }
+  }
+
+  by_service.sort_by(each => each.0[..])
+  by_service.flat_map(((name, warnings)) => warning_lines(name, warnings))
+}
+
+// These have no team's line to go under.
+fn former_teams_warnings(report: Report) -> List<Text> {
+  teams = Set.of(report.teams.map(team => team.name))
   var lines = List<Text>()
-  for Warning { incident, hours_without_data, open_since } in report.warnings {
+  for Retirement { service, warnings, .. } in report.retirements {
+    if not teams.has(service.team) { lines.append(warning_lines(service.name, warnings)) }
+  }
+
+  if not lines.is_empty() { lines.insert(0, "Teams with no service left:") }
+  lines
+}
+
+fn warning_lines(name: Str, warnings: [Warning]) -> List<Text> {
+  var lines = List<Text>()
+  for Warning { incident, hours_without_data, open_since } in warnings {
     if hours_without_data > 0 {
       lines.push("  {name} has no data for {hours_without_data.with_noun("hour")} of {incident}.")
     }

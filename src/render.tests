@@ -1,5 +1,5 @@
 import ./catalog { Catalog }
-import ./helpers { count, hour, incident, release, service, task, traffic }
+import ./helpers { count, hour, incident, release, retired, service, task, traffic }
 import ./records { Count, Incident, Records, Service }
 
 // The lines below the table.
@@ -124,6 +124,29 @@ test "a forgotten incident that moves a later outage's charge is named" {
       web has had INC-1 open since 2027-01-31T00:00:00Z.
     Team storage: frozen
     """)
+}
+
+test "a retired service's incidents are still named, even if its team has no service left" {
+  records = Records {
+    services: [service("web"), retired("old", 10), retired("fax", 10, "office")],
+    incidents: [
+      incident("INC-1", "web", 11, 99, []),
+      incident("INC-2", "old", 9, 99, []),
+      incident("INC-3", "fax", 7, 9, []),
+    ],
+  }
+
+  counts = traffic("web", 0, 99) + traffic("old", 0, 10) + traffic("fax", 0, 8)
+  expect ways_out(records, counts, 12) == """
+    Team shop: normal
+      old has no data for 2 hours of INC-2.
+      old has had INC-2 open since 2027-01-01T09:00:00Z.
+      web has had INC-1 open since 2027-01-01T11:00:00Z.
+    Teams with no service left:
+      fax has no data for 1 hour of INC-3.
+
+    """
+  expect ways_out(records, counts, 123) == "Team shop: caution\n"
 }
 
 test "a name in the ledger can't run as a spreadsheet's formula" {

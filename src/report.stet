@@ -36,6 +36,7 @@ pub data Retirement {
   service: Service,
   left_at: Hour,  // its `retired_at`, or its thaw if it was frozen then
   history: List<Change>,
+  warnings: List<Warning>,  // as of the report, since retiring ends no incident
 }
 
 // Whether the counts and the ledger give these figures, for the window that ends at `end`.
@@ -194,6 +195,7 @@ fn ServiceReport.retirement(self, at: Hour) -> Retirement? {
     service: @service,
     left_at,
     history: @history.filter(change => change.at <= left_at),
+    warnings: @warnings,
   }
 }
 
