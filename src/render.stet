@@ -23,8 +23,9 @@ pub fn standings(report: Report) -> Text {
     }
   }
 
-  lines = report.teams.flat_map(team => team_lines(team) + team_warnings(team, report.retirements))
-    + former_teams_warnings(report)
+  lines = report.teams.flat_map(
+    team => team_lines(team, report.at) + team_warnings(team, report.retirements)
+  ) + former_teams_warnings(report)
   var text = "Standings at {format_time(report.at)}\n\n{format_table(rows)}\n"
   for line in lines { text.add("{printf.replace_control_chars(line)}\n") }
   text
@@ -132,11 +133,14 @@ fn usage_cells(policy: Policy, usage: Usage) -> List<Text> {
 
 fn tenths(number: i128) -> Text { "{number / 10}.{number % 10}".with_commas() }
 
-fn team_lines(team: TeamReport) -> List<Text> {
+fn team_lines(team: TeamReport, at: Moment) -> List<Text> {
   earliest = team.earliest_thaw else return ["Team {team.name}: {team.standing.name}"]
   var lines: List<Text> = ["Team {team.name}: frozen until {format_time(earliest)} at the earliest"]
   for each in team.services {
     if each.thaw is some(thaw) { lines.append(thaw_lines(each, thaw)) }
+    if each.service.is_retired(at) {
+      lines.push("    It was frozen when it was retired, so it stays until it thaws.")
+    }
   }
 
   lines

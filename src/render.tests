@@ -149,6 +149,16 @@ test "a retired service's incidents are still named, even if its team has no ser
   expect ways_out(records, counts, 123) == "Team shop: caution\n"
 }
 
+test "a frozen service says why it's still there, once it's retired" {
+  counts = traffic("old", 0, 35, [(30, 300)])
+  (before, after) =
+    (Records { services: [service("old")] }, Records { services: [retired("old", 35)] })
+  expect ways_out(after, counts, 34) == ways_out(before, counts, 34)
+  expect ways_out(after, counts, 35)
+    == ways_out(before, counts, 35)
+      + "    It was frozen when it was retired, so it stays until it thaws.\n"
+}
+
 test "a name in the ledger can't run as a spreadsheet's formula" {
   charge = Charge { count: count("web", 0, 1, 2), payer: :exemption("=1+1"), incident: none }
   expect ledger([charge]).contains("'=1+1")
