@@ -91,9 +91,14 @@ fn model_standing(
   if not usage.has_latest_hour and Int(earned) < Int(before) { before } else { earned }
 }
 
+fn model_has_left(service: Service, standing: Standing, now: Moment) -> Bool {
+  service.retired_at is some(retired) and retired <= now and standing != :frozen
+}
+
 fn model_history(world: World, service: Service, end: Moment) -> List<Change> {
   var history = List<Change>(), before = Standing.caution
   for at in 0..=(end - hour(0)) / 1h {
+    if model_has_left(service, before, hour(at - 1)) { break }
     usage = model_usage(world, service, hour(at))
     standing = model_standing(world, service, before, usage, hour(at))
     if standing != before { history.push(Change { at: hour(at), standing, usage }) }
@@ -170,15 +175,16 @@ fn model_verdict(world: World, release: Release, standing: Standing, earlier: [R
 }
 
 fn model_rulings(world: World, now: Moment) -> List<Ruling> {
-  histories = world.records.services.map(each => (each.team, model_history(world, each, now)))
+  histories = world.records.services.map(each => (each, model_history(world, each, now)))
   var rulings = List<Ruling>()
   for release in world.records.releases.sorted_by(each => (each.shipped_at, each.id[..])) {
     if release.shipped_at > now { continue }
 
     var standing = Standing.normal
-    for (team, history) in histories {
-      if team != model_service(world, release.service).team { continue }
+    for (service, history) in histories {
+      if service.team != model_service(world, release.service).team { continue }
       own = history.last_where(change => change.at <= release.shipped_at)?.standing else :caution
+      if model_has_left(service, own, release.shipped_at) { continue }
       if Int(own) > Int(standing) { standing = own }
     }
 
@@ -210,7 +216,7 @@ test "each service's history and spending match the model" (seed: u64) {
 }
 
 test "a team's earlier standing is the one that a report gave then" (seed: u64) {
-  world = each(World(seed), World.slow(seed))
+  world = each(World(seed), World.slow(seed), World(seed).with_retirements(seed))
   catalog = world.catalog()
   latest = Report(catalog, world.hour(150))
   for at in Int(seed % 7) - 7..150 by 7 {
@@ -375,7 +381,8 @@ test "the earliest thaw comes true in the best case, and no worse future beats i
 }
 
 test "each release has the model's standing and verdict" (seed: u64) {
-  world = each(World(seed), World.slow(seed)).with_releases(seed)
+  whole = each(World(seed), World.slow(seed)).with_releases(seed)
+  world = each(whole, whole.with_retirements(seed))
   now = world.hour(each(random_hour(seed), last_hour))
   expect gate.rulings(world.catalog(), now) == model_rulings(world, now)
 }
@@ -392,6 +399,10 @@ fn World.before(self, release: Release, seed: u64) -> World {
     if task.done_at is some(done) and done > now { task.done_at = none }
   }
 
+  for edit service in past.records.services {
+    if service.retired_at is some(retired) and retired > now { service.retired_at = none }
+  }
+
   // Nobody could name a task that wasn't opened yet.
   for edit earlier in past.records.releases {
     if not past.records.tasks.any(each => earlier.task == each.id) { earlier.task = none }
@@ -406,7 +417,8 @@ fn World.before(self, release: Release, seed: u64) -> World {
 test "the gate gave each release its listed verdict, from what was known as it shipped" (
   seed: u64,
 ) {
-  world = each(World(seed), World.slow(seed)).with_releases(seed)
+  whole = each(World(seed), World.slow(seed)).with_releases(seed)
+  world = each(whole, whole.with_retirements(seed))
   for Ruling { release, standing, verdict } in gate.rulings(world.catalog(), world.hour(150)) {
     (past, now) = (world.before(release, seed), release.shipped_at)
     task = if past.records.tasks.any(each => release.task == each.id) { release.task } else { none }
@@ -422,6 +434,81 @@ test "the gate gave each release its listed verdict, from what was known as it s
     expect team.standing == standing
     expect gate.decide(past.catalog(), proposal) == Decision { verdict, holds }
   }
+}
+
+test "a service leaves when the model's does, with the model's history" (seed: u64) {
+  world = each(World(seed), World.slow(seed)).with_retirements(seed)
+  now = world.hour(random_hour(seed))
+  var staying = List<(Service, List<Change>)>(), left = List<(Service, List<Change>)>()
+  for service in world.records.services {
+    history = model_history(world, service, now)
+    has_left = model_has_left(service, history.last()?.standing else :caution, now)
+    if has_left { left.push((service, history)) } else { staying.push((service, history)) }
+  }
+
+  expect services_at(world, now).map(each => (each.service, each.history)) == staying
+  expect Report(world.catalog(), now).retirements.map(each => (each.service, each.history)) == left
+}
+
+// The same world, had the service at this position never been retired.
+fn World.keeping(take self, position: Int) -> World {
+  @records.services[position].retired_at = none
+  self
+}
+
+test "retiring a service changes no answer for an earlier time" (seed: u64) {
+  world = each(World(seed), World.slow(seed)).with_releases(seed).with_retirements(seed)
+  for position, service in world.records.services {
+    retired_at = service.retired_at else continue
+    (retired, kept) = (world.catalog(), world.keeping(position).catalog())
+    for now in [retired_at - 1us, retired_at - (1 + Int(seed % 40)) * 1h] {
+      expect render.standings(Report(retired, now)) == render.standings(Report(kept, now))
+      expect render.history(Report(retired, now)) == render.history(Report(kept, now))
+      expect gate.rulings(retired, now) == gate.rulings(kept, now)
+      for each in world.records.services {
+        proposal = Proposal { service: each.name, at: now }
+        if each.retired_at is some(earlier) and earlier <= now {
+          expect gate.decide(retired, proposal) fails gate.Retired { .. }
+          expect gate.decide(kept, proposal) fails gate.Retired { .. }
+        } else {
+          expect gate.decide(retired, proposal) == gate.decide(kept, proposal)
+        }
+      }
+    }
+  }
+}
+
+fn printed_warnings(world: World, now: Moment) -> List<Text> {
+  text = render.standings(Report(world.catalog(), now))
+  text.lines().filter(line => is_warning(line)).map(line => "{line}").sorted()
+}
+
+test "retiring a service changes no charge, no warning and no other service" (seed: u64) {
+  world = each(World(seed), World.slow(seed)).with_retirements(seed)
+  now = world.hour(random_hour(seed))
+  for position, service in world.records.services {
+    if service.retired_at is none { continue }
+    kept = world.keeping(position)
+    expect ledger(world.catalog(), now) == ledger(kept.catalog(), now)
+    expect printed_warnings(world, now) == printed_warnings(kept, now)
+    expect services_at(world, now).filter(each => each.service.name != service.name)
+      == services_at(kept, now).filter(each => each.service.name != service.name)
+  }
+}
+
+test "the random retirements reach services that leave on time, leave late and stay frozen" {
+  var on_time = 0, late = 0, staying = 0
+  for seed in 0..50 {
+    world = World(u64(seed)).with_retirements(u64(seed))
+    for each in Report(world.catalog(), hour(last_hour)).retirements {
+      if each.service.retired_at == each.left_at { on_time += 1 } else { late += 1 }
+    }
+
+    staying += services_at(world, hour(last_hour))
+      .count(each => each.service.is_retired(hour(last_hour)))
+  }
+
+  expect on_time >= 10 and late >= 10 and staying >= 10
 }
 
 test "the random releases reach every verdict" {

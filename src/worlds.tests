@@ -105,6 +105,19 @@ pub fn World.with_releases(take self, seed: u64) -> World {
   self
 }
 
+// Retires about half of the services, and drops the releases that they'd have shipped since.
+pub fn World.with_retirements(take self, seed: u64) -> World {
+  var rng = random.new(seed ^ 2)
+  for edit service in @records.services {
+    if rng.below(2) == 0 { continue }
+    at = hour((rng.below(last_hour + 10) - 5) * @pace)
+    service.retired_at = at
+    @records.releases.retain(each => each.service != service.name or each.shipped_at < at)
+  }
+
+  self
+}
+
 fn slowed(at: Moment, pace: Int) -> Moment { hour(0) + (at - hour(0)) * pace }
 
 fn pick<T: Copy>(edit rng: Rng, choices: [T]) -> T { choices[rng.below(choices.size)] }
