@@ -54,3 +54,10 @@ echo "two runs on 50,000 releases took $(( $(date +%s) - start )) s"
 [ "$code" = 4 ]
 [ "$(cat gate)" = "blocked
   s0 is frozen until 2027-01-02T00:00:00Z at the earliest." ]
+
+# Retiring all but s7, after the last release, changes no verdict. s0 is frozen, so it stays.
+sed '/"name": "s7"/!s/"policy"/"retired_at": "2027-01-01T00:00:00Z", &/' records.json > retired.json
+"$PROGRAM" releases retired.json counts.csv --at 2027-01-01T00:00:00Z > retired_releases
+"$PROGRAM" standing retired.json counts.csv --at 2027-01-01T00:00:00Z > standing
+cmp releases retired_releases
+[ "$(awk '/^shop / { printf "%s ", $2 }' standing)" = "s0 s7 " ]
