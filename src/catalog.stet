@@ -183,6 +183,14 @@ pub fn Catalog.new(records: Records, take counts: List<Count>) -> Catalog {
   // No team goes by two spellings, one of which could look free to ship while the other is frozen.
   claim if succeeds { has_one_spelling_per_team(records.services) }
 
+  // Nothing has shipped for a service that was already retired.
+  claim if succeeds {
+    every release in records.releases {
+      result.accounts.get(release.service) is some(account)
+        and not account.service.is_retired(release.shipped_at)
+    }
+  }
+
   // No task may be holding a freeze that began before the counts do.
   claim if succeeds {
     every task in records.tasks { not predates_counts(task, old counts) }

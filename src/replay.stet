@@ -73,7 +73,7 @@ pub spec fn last_standing(history: [Change]) -> Standing { history.last()?.stand
 
 pub spec fn is_chronological(history: [Change]) -> Bool {
   every j in 0..history.size {
-    every i in 0..j { history[i].at <= history[j].at }
+    every i in 0..j { history[i].at < history[j].at }
   }
 }
 

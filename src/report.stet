@@ -46,26 +46,66 @@ pub spec fn is_on_record(usage: Usage, catalog: Catalog, account: Account, end: 
     and usage.spent == owed(catalog, account.service.name, span)
 }
 
+// Whether its figures are on record, and it has followed the rules at every hour up to `end`.
+pub spec fn is_true_history(
+  history: [Change],
+  catalog: Catalog,
+  account: Account,
+  end: Hour,
+) -> Bool {
+  opaque
+  is_chronological(history)
+    and every change in history {
+      change.at <= end and is_on_record(change.usage, catalog, account, change.at)
+    }
+    and every hour: Hour {
+      every usage: Usage {
+        if hour <= end and is_on_record(usage, catalog, account, hour) {
+          is_judged(history, account, usage, hour)
+        }
+      }
+    }
+}
+
 // Whether all its figures are on record, it has the warnings that are due, and it has followed the
 // rules at every hour up to `at`.
 pub spec fn ServiceReport.is_right(self, catalog: Catalog, at: Hour) -> Bool {
   opaque
   account = catalog.accounts.get(@service.name) else return false
   @service == account.service
-    and is_chronological(@history)
+    and is_true_history(@history, catalog, account, at)
     and @standing == last_standing(@history)
     and (@thaw is not none) == (@standing == :frozen)
     and is_on_record(@usage, catalog, account, at)
     and warnings.are_due(@warnings, account, at)
-    and every change in @history {
-      change.at <= at and is_on_record(change.usage, catalog, account, change.at)
-    }
+}
+
+// A service leaves the standings at the first hour when it's retired, and isn't frozen.
+pub spec fn may_leave(service: Service, history: [Change], hour: Hour) -> Bool {
+  service.retired_at is some(retired)
+    and retired <= hour
+    and standing_after(history, hour) != :frozen
+}
+
+pub spec fn ServiceReport.stays(self, at: Hour) -> Bool {
+  opaque
+  every hour: Hour {
+    if hour <= at { not may_leave(@service, @history, hour) }
+  }
+}
+
+// Whether it followed the rules until it left, left as soon as it could, and has the warnings that
+// are due at `at`.
+pub spec fn Retirement.is_right(self, catalog: Catalog, at: Hour) -> Bool {
+  opaque
+  account = catalog.accounts.get(@service.name) else return false
+  @service == account.service
+    and @left_at <= at
+    and is_true_history(@history, catalog, account, @left_at)
+    and warnings.are_due(@warnings, account, at)
+    and may_leave(@service, @history, @left_at)
     and every hour: Hour {
-      every usage: Usage {
-        if hour <= at and is_on_record(usage, catalog, account, hour) {
-          is_judged(@history, account, usage, hour)
-        }
-      }
+      if hour < @left_at { not may_leave(@service, @history, hour) }
     }
 }
 
@@ -82,14 +122,16 @@ pub spec fn TeamReport.sums_up_services(self) -> Bool {
 
 pub spec fn Report.is_right(self, catalog: Catalog) -> Bool {
   every team in @teams { team.sums_up_services() }
+    and every each in @retirements { each.is_right(catalog, @at) }
     and every team in @teams {
       every each in team.services {
-        each.service.team == team.name and each.is_right(catalog, @at)
+        each.service.team == team.name and each.is_right(catalog, @at) and each.stays(@at)
       }
     }
-    // No service is left out, and no team is split in two, either of which could hide a freeze.
+    // No service is lost, and no team is split in two, either of which could hide a freeze.
     and every _, account in catalog.accounts {
       @teams.any(team => team.services.any(each => each.service == account.service))
+        or @retirements.any(each => each.service == account.service)
     }
     and @teams.all_distinct(team => team.name)
 }
@@ -110,6 +152,12 @@ pub spec fn stood(catalog: Catalog, name: Str, hour: Hour, standing: Standing) -
 pub fn Report.new(catalog: Catalog, now: Time) -> Report {
   claim result.at == now.round_down(1h)
   claim result.is_right(catalog)
+  claim every team in result.teams { not team.services.is_empty() }
+
+  // No service drops out of sight in a freeze, or before it's retired.
+  claim every each in result.retirements {
+    last_standing(each.history) != :frozen and each.service.is_retired(now)
+  }
 
   at: Hour = now.round_down(1h)
   (by_team, retirements) = report_services(catalog, at)
@@ -132,6 +180,24 @@ pub fn Report.standing_at(self, name: Str, hour: Hour) -> Standing {
     if @is_right(catalog) and hour <= @at { stood(catalog, name, hour, result) }
   }
 
+  standings = @standings_at(name, hour)
+  worst = standings.max_by(standing => standing.severity) else panic("a team has a service")
+  prove every catalog: Catalog {
+    if @is_right(catalog) and hour <= @at { stood(catalog, name, hour, worst) }
+  } by {
+    is_searchable(self, catalog)
+    worst_stood(self, catalog, name, hour, worst)
+  }
+
+  worst
+}
+
+// The standings of the services that a team had left at that hour.
+fn Report.standings_at(self, name: Str, hour: Hour) -> List<Standing> {
+  claim if @is_in_order() {
+    every standing: Standing { result.has(standing) == @had(name, hour, standing) }
+  }
+
   team = @teams.first_where(each => each.name == name)
   var standings = List<Standing>()
   if team is some(found) {
@@ -144,14 +210,7 @@ pub fn Report.standing_at(self, name: Str, hour: Hour) -> Standing {
     }
   }
 
-  worst = standings.max_by(standing => standing.severity) else panic("a team has a service")
-  prove every catalog: Catalog {
-    if @is_right(catalog) and hour <= @at { stood(catalog, name, hour, worst) }
-  } by {
-    worst_stood(self, catalog, @team(name), hour, worst)
-  }
-
-  worst
+  standings
 }
 
 fn standing_in(history: [Change], hour: Hour) -> Standing {
@@ -167,18 +226,20 @@ fn report_services(
   at: Hour,
 ) -> (Map<Name, List<ServiceReport>>, List<Retirement>) {
   claim are_grouped(result.0, catalog, at)
-  claim every _, account in catalog.accounts { is_listed(result.0, account.service) }
+  claim every each in result.1 { each.is_right(catalog, at) }
+  claim every _, account in catalog.accounts { is_listed(result.0, result.1, account.service) }
 
   postings = charges.postings(catalog)
   var by_team = Map<Name, List<ServiceReport>>(), retirements = List<Retirement>()
   for name, account in catalog.accounts {
     invariant are_grouped(by_team, catalog, at)
+    invariant every each in retirements { each.is_right(catalog, at) }
     invariant every other, done in catalog.accounts {
-      _rest.has(other) or is_listed(by_team, done.service)
+      _rest.has(other) or is_listed(by_team, retirements, done.service)
     }
 
     report = report_service(proof_only(catalog), account, postings[name], at)
-    if report.retirement(at) is some(retirement) {
+    if report.retirement(proof_only(catalog), at) is some(retirement) {
       retirements.push(retirement)
     } else {
       by_team.get_or_insert(account.service.team, []).push(report)
@@ -189,8 +250,13 @@ fn report_services(
 }
 
 // Returns none unless the service has left by `at`, which is this report's hour.
-fn ServiceReport.retirement(self, at: Hour) -> Retirement? {
+fn ServiceReport.retirement(self, catalog: ProofOnly<Catalog>, at: Hour) -> Retirement? {
+  proved require @is_right(catalog, at)
+  claim (result is none) == @stays(at)
+  claim if result is some(left) { left.service == @service and left.is_right(catalog, at) }
+
   left_at = try @leaving_hour(at)
+  proof cut_is_true(@history, catalog, catalog.accounts[@service.name], at, left_at)
   Retirement {
     service: @service,
     left_at,
@@ -201,6 +267,12 @@ fn ServiceReport.retirement(self, at: Hour) -> Retirement? {
 
 // Retiring is no way out of a freeze, so a service that's frozen then stays until it thaws.
 fn ServiceReport.leaving_hour(self, at: Hour) -> Hour? {
+  proved require is_chronological(@history) and every change in @history { change.at <= at }
+  claim if result is some(left) { left <= at and may_leave(@service, @history, left) }
+  claim every hour: Hour {
+    if hour <= at and may_leave(@service, @history, hour) { result is some(left) and left <= hour }
+  }
+
   retired_at = try @service.retired_at
   if at < retired_at { return none }
   if standing_in(@history, retired_at) != :frozen { return retired_at }
@@ -209,12 +281,19 @@ fn ServiceReport.leaving_hour(self, at: Hour) -> Hour? {
 
 spec fn are_grouped(by_team: Map<Name, List<ServiceReport>>, catalog: Catalog, at: Hour) -> Bool {
   every team, services in by_team {
-    every each in services { each.service.team == team and each.is_right(catalog, at) }
+    every each in services {
+      each.service.team == team and each.is_right(catalog, at) and each.stays(at)
+    }
   }
 }
 
-spec fn is_listed(by_team: Map<Name, List<ServiceReport>>, service: Service) -> Bool {
-  by_team.get(service.team) is some(services) and services.any(each => each.service == service)
+spec fn is_listed(
+  by_team: Map<Name, List<ServiceReport>>,
+  retirements: [Retirement],
+  service: Service,
+) -> Bool {
+  (by_team.get(service.team) is some(services) and services.any(each => each.service == service))
+    or retirements.any(each => each.service == service)
 }
 
 fn report_service(

@@ -12,54 +12,84 @@ spec fn standing_before(history: [Change], hour: Hour) -> Standing {
 // The earliest hour that a Moment can hold.
 const first_hour: Hour = Moment.from_seconds(-576_460_752_303).round_up(1h)
 
+// A history that's cut short is still true as far as it goes.
+proof fn cut_is_true(history: [Change], catalog: Catalog, account: Account, end: Hour, cut: Hour) {
+  require is_true_history(history, catalog, account, end), cut <= end
+
+  spec kept = history.filter(change => change.at <= cut)
+  claim is_true_history(kept, catalog, account, cut)
+  claim every hour: Hour {
+    if hour <= cut { standing_after(kept, hour) == standing_after(history, hour) }
+  }
+
+  prove every hour: Hour {
+    if hour <= cut {
+      kept.filter(change => change.at <= hour) == history.filter(change => change.at <= hour)
+        and kept.filter(change => change.at < hour) == history.filter(change => change.at < hour)
+    }
+  } by {
+    cut_keeps_earlier(history, cut, hour)
+  }
+}
+
+proof fn cut_keeps_earlier(history: [Change], cut: Hour, hour: Hour) {
+  require hour <= cut
+
+  spec kept = history.filter(change => change.at <= cut)
+  claim kept.filter(change => change.at <= hour) == history.filter(change => change.at <= hour)
+  claim kept.filter(change => change.at < hour) == history.filter(change => change.at < hour)
+
+  if history.size > 0 { cut_keeps_earlier(history[..history.size - 1], cut, hour) }
+}
+
 // Both have taken the same step at each hour.
 proof fn histories_agree(
   catalog: Catalog,
-  early: ServiceReport,
+  account: Account,
+  early: [Change],
   early_at: Hour,
-  late: ServiceReport,
+  late: [Change],
   late_at: Hour,
   hour: Hour,
 ) {
-  require early.is_right(catalog, early_at), late.is_right(catalog, late_at)
-  require early.service == late.service, hour <= early_at <= late_at
+  require is_true_history(early, catalog, account, early_at), hour <= early_at
+  require is_true_history(late, catalog, account, late_at), hour <= late_at
   decreases (hour - first_hour) / 1h
-  claim standing_after(early.history, hour) == standing_after(late.history, hour)
+  claim standing_after(early, hour) == standing_after(late, hour)
 
   if hour > first_hour {
     previous: Hour = hour - 1h
-    histories_agree(catalog, early, early_at, late, late_at, previous)
-    prove early.history.filter(change => change.at < hour)
-      == early.history.filter(change => change.at <= previous)
-    prove late.history.filter(change => change.at < hour)
-      == late.history.filter(change => change.at <= previous)
+    histories_agree(catalog, account, early, early_at, late, late_at, previous)
+    prove early.filter(change => change.at < hour) == early.filter(change => change.at <= previous)
+    prove late.filter(change => change.at < hour) == late.filter(change => change.at <= previous)
   }
 
   // A change at this hour has its true figures. If neither has one, both stay as they were.
-  if early.history.first_where(change => change.at == hour) is some(change) {
-    step_agrees(catalog, early, early_at, late, late_at, hour, change.usage)
-  } else if late.history.first_where(change => change.at == hour) is some(change) {
-    step_agrees(catalog, early, early_at, late, late_at, hour, change.usage)
+  if early.first_where(change => change.at == hour) is some(change) {
+    step_agrees(catalog, account, early, early_at, late, late_at, hour, change.usage)
+  } else if late.first_where(change => change.at == hour) is some(change) {
+    step_agrees(catalog, account, early, early_at, late, late_at, hour, change.usage)
   }
 }
 
 proof fn step_agrees(
   catalog: Catalog,
-  early: ServiceReport,
+  account: Account,
+  early: [Change],
   early_at: Hour,
-  late: ServiceReport,
+  late: [Change],
   late_at: Hour,
   hour: Hour,
   usage: Usage,
 ) {
-  require early.is_right(catalog, early_at), late.is_right(catalog, late_at)
-  require early.service == late.service, hour <= early_at <= late_at
-  require catalog.accounts.get(early.service.name) is some(account)
-    and is_on_record(usage, catalog, account, hour)
-  require standing_before(early.history, hour) == standing_before(late.history, hour)
-  claim standing_after(early.history, hour) == standing_after(late.history, hour)
+  require is_true_history(early, catalog, account, early_at), hour <= early_at
+  require is_true_history(late, catalog, account, late_at), hour <= late_at
+  require is_on_record(usage, catalog, account, hour)
+  require standing_before(early, hour) == standing_before(late, hour)
+  claim standing_after(early, hour) == standing_after(late, hour)
 }
 
+// A service is in both reports' teams, or leaves between them, or has left by the first.
 proof fn service_agrees(
   catalog: Catalog,
   early: ServiceReport,
@@ -71,73 +101,216 @@ proof fn service_agrees(
   require early.service == late.service, hour <= late_at
   claim early.standing == standing_after(late.history, hour)
 
-  histories_agree(catalog, early, hour, late, late_at, hour)
+  account = catalog.accounts[early.service.name]
+  histories_agree(catalog, account, early.history, hour, late.history, late_at, hour)
 }
 
-// Every report has the same services in a team.
-proof fn same_services(
+proof fn leaves_later(
   catalog: Catalog,
-  one: Report,
-  team: TeamReport,
-  other: Report,
-  same: TeamReport,
+  early: ServiceReport,
+  hour: Hour,
+  late: Retirement,
+  late_at: Hour,
 ) {
-  require one.is_right(catalog), one.teams.has(team), other.is_right(catalog), other.teams.has(same)
-  require team.name == same.name
-  claim every each in team.services { same.services.any(twin => twin.service == each.service) }
+  require early.is_right(catalog, hour), early.stays(hour), late.is_right(catalog, late_at)
+  require early.service == late.service
+  claim hour < late.left_at and early.standing == standing_after(late.history, hour)
+
+  account = catalog.accounts[early.service.name]
+  first: Hour = min(hour, late.left_at)
+  histories_agree(catalog, account, early.history, hour, late.history, late.left_at, first)
+  prove not may_leave(early.service, early.history, first)
 }
 
-spec fn is_worst(standing: Standing, team: TeamReport, hour: Hour) -> Bool {
-  (standing == :frozen) == team.services.any(each => standing_after(each.history, hour) == :frozen)
-    and (standing == :normal)
-      == team.services.all(each => standing_after(each.history, hour) == :normal)
+proof fn never_returns(
+  catalog: Catalog,
+  early: Retirement,
+  hour: Hour,
+  late: ServiceReport,
+  late_at: Hour,
+) {
+  require early.is_right(catalog, hour), late.is_right(catalog, late_at)
+  require early.service == late.service, hour <= late_at
+  claim not late.stays(late_at)
+
+  account = catalog.accounts[early.service.name]
+  histories_agree(
+    catalog, account, early.history, early.left_at, late.history, late_at, early.left_at,
+  )
+  prove may_leave(late.service, late.history, early.left_at)
 }
 
-proof fn team_agrees(
+proof fn leaves_once(
+  catalog: Catalog,
+  early: Retirement,
+  hour: Hour,
+  late: Retirement,
+  late_at: Hour,
+) {
+  require early.is_right(catalog, hour), late.is_right(catalog, late_at)
+  require early.service == late.service
+  claim early.left_at == late.left_at and late.left_at <= hour
+
+  account = catalog.accounts[early.service.name]
+  first: Hour = min(early.left_at, late.left_at)
+  histories_agree(catalog, account, early.history, early.left_at, late.history, late.left_at, first)
+  prove may_leave(early.service, early.history, first)
+    and may_leave(late.service, late.history, first)
+}
+
+// What the search for an earlier standing relies on.
+spec fn Report.is_in_order(self) -> Bool {
+  @teams.all_distinct(team => team.name)
+    and every team in @teams {
+      every each in team.services { is_chronological(each.history) }
+    }
+    and every each in @retirements { is_chronological(each.history) }
+}
+
+proof fn is_searchable(report: Report, catalog: Catalog) {
+  require report.is_right(catalog)
+  claim report.is_in_order()
+}
+
+// Whether, by this report's histories, the team had a service with that standing at that hour.
+spec fn Report.had(self, name: Str, hour: Hour, standing: Standing) -> Bool {
+  opaque
+  @teams.any(team => {
+    team.name == name and team.services.any(each => standing_after(each.history, hour) == standing)
+  })
+    or @retirements.any(each => {
+      each.service.team == name
+        and hour < each.left_at
+        and standing_after(each.history, hour) == standing
+    })
+}
+
+proof fn none_is_lost(
   catalog: Catalog,
   early: Report,
   then: TeamReport,
+  first: ServiceReport,
   late: Report,
-  team: TeamReport,
-  worst: Standing,
 ) {
-  require early.is_right(catalog),
-    early.teams.has(then),
-    late.is_right(catalog),
-    late.teams.has(team)
-  require then.name == team.name, early.at <= late.at, is_worst(worst, team, early.at)
-  claim then.standing == worst
+  require early.is_right(catalog), late.is_right(catalog), early.at <= late.at
+  require early.teams.has(then), then.services.has(first)
+  claim late.had(then.name, early.at, first.standing)
 
-  same_services(catalog, early, then, late, team)
-  same_services(catalog, late, team, early, then)
-  prove every first in then.services {
-    every second in team.services {
-      if first.service == second.service {
-        first.standing == standing_after(second.history, early.at)
-      }
-    }
-  } by {
+  prove catalog.accounts.get(first.service.name)?.service == first.service
+
+  if late.retirements.first_where(each => each.service == first.service) is some(left) {
+    leaves_later(catalog, first, early.at, left, late.at)
+  } else if late.teams.first_where(team => team.services.any(each => each.service == first.service))
+        is some(team)
+      and team.services.first_where(each => each.service == first.service) is some(second) {
     service_agrees(catalog, first, early.at, second, late.at)
   }
 }
 
-proof fn worst_stood(
-  late: Report,
+// A service that hasn't left is under its own team.
+proof fn is_in_team(catalog: Catalog, report: Report, team: TeamReport, service: Service) {
+  require report.is_right(catalog), report.teams.has(team), service.team == team.name
+  require catalog.accounts.get(service.name)?.service == service
+  require every each in report.retirements { each.service != service }
+  claim team.services.any(each => each.service == service)
+}
+
+proof fn remaining_was_there(
   catalog: Catalog,
-  team: TeamReport,
-  hour: Hour,
-  worst: Standing,
+  early: Report,
+  then: TeamReport,
+  late: ServiceReport,
+  late_at: Hour,
 ) {
-  require late.is_right(catalog), late.teams.has(team), hour <= late.at, is_worst(worst, team, hour)
-  claim stood(catalog, team.name, hour, worst)
+  require early.is_right(catalog), early.teams.has(then), early.at <= late_at
+  require late.is_right(catalog, late_at), late.stays(late_at), late.service.team == then.name
+  claim then.services.any(each => each.standing == standing_after(late.history, early.at))
+
+  if early.retirements.first_where(each => each.service == late.service) is some(left) {
+    never_returns(catalog, left, early.at, late, late_at)
+  }
+
+  is_in_team(catalog, early, then, late.service)
+  if then.services.first_where(each => each.service == late.service) is some(first) {
+    service_agrees(catalog, first, early.at, late, late_at)
+  }
+}
+
+proof fn retired_was_there(
+  catalog: Catalog,
+  early: Report,
+  then: TeamReport,
+  late: Retirement,
+  late_at: Hour,
+) {
+  require early.is_right(catalog), early.teams.has(then), early.at < late.left_at
+  require late.is_right(catalog, late_at), late.service.team == then.name
+  claim then.services.any(each => each.standing == standing_after(late.history, early.at))
+
+  if early.retirements.first_where(each => each.service == late.service) is some(left) {
+    leaves_once(catalog, left, early.at, late, late_at)
+  }
+
+  is_in_team(catalog, early, then, late.service)
+  if then.services.first_where(each => each.service == late.service) is some(first) {
+    leaves_later(catalog, first, early.at, late, late_at)
+  }
+}
+
+proof fn team_agrees(catalog: Catalog, early: Report, then: TeamReport, late: Report) {
+  require early.is_right(catalog),
+    early.teams.has(then),
+    late.is_right(catalog),
+    early.at <= late.at
+  claim every standing: Standing {
+    late.had(then.name, early.at, standing) == then.services.any(each => each.standing == standing)
+  }
+
+  prove every first in then.services { late.had(then.name, early.at, first.standing) } by {
+    none_is_lost(catalog, early, then, first, late)
+  }
+
+  prove every team in late.teams {
+    every second in team.services {
+      if team.name == then.name {
+        then.services.any(each => each.standing == standing_after(second.history, early.at))
+      }
+    }
+  } by {
+    remaining_was_there(catalog, early, then, second, late.at)
+  }
+
+  prove every left in late.retirements {
+    if left.service.team == then.name and early.at < left.left_at {
+      then.services.any(each => each.standing == standing_after(left.history, early.at))
+    }
+  } by {
+    retired_was_there(catalog, early, then, left, late.at)
+  }
+}
+
+spec fn is_worst(standing: Standing, report: Report, name: Str, hour: Hour) -> Bool {
+  standing
+    == if report.had(name, hour, :frozen) {
+      :frozen
+    } else if report.had(name, hour, :caution) {
+      :caution
+    } else {
+      :normal
+    }
+}
+
+proof fn worst_stood(late: Report, catalog: Catalog, name: Str, hour: Hour, worst: Standing) {
+  require late.is_right(catalog), hour <= late.at, is_worst(worst, late, name, hour)
+  claim stood(catalog, name, hour, worst)
 
   prove every early: Report {
     every then in early.teams {
-      if early.at == hour and early.is_right(catalog) and then.name == team.name {
+      if early.at == hour and early.is_right(catalog) and then.name == name {
         then.standing == worst
       }
     }
   } by {
-    team_agrees(catalog, early, then, late, team, worst)
+    team_agrees(catalog, early, then, late)
   }
 }
