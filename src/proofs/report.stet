@@ -60,8 +60,6 @@ proof fn histories_agree(
   if hour > first_hour {
     previous: Hour = hour - 1h
     histories_agree(catalog, account, early, early_at, late, late_at, previous)
-    prove early.filter(change => change.at < hour) == early.filter(change => change.at <= previous)
-    prove late.filter(change => change.at < hour) == late.filter(change => change.at <= previous)
   }
 
   // A change at this hour has its true figures. If neither has one, both stay as they were.
@@ -119,7 +117,6 @@ proof fn leaves_later(
   account = catalog.accounts[early.service.name]
   first: Hour = min(hour, late.left_at)
   histories_agree(catalog, account, early.history, hour, late.history, late.left_at, first)
-  prove not may_leave(early.service, early.history, first)
 }
 
 proof fn never_returns(
@@ -137,7 +134,6 @@ proof fn never_returns(
   histories_agree(
     catalog, account, early.history, early.left_at, late.history, late_at, early.left_at,
   )
-  prove may_leave(late.service, late.history, early.left_at)
 }
 
 proof fn leaves_once(
@@ -154,8 +150,6 @@ proof fn leaves_once(
   account = catalog.accounts[early.service.name]
   first: Hour = min(early.left_at, late.left_at)
   histories_agree(catalog, account, early.history, early.left_at, late.history, late.left_at, first)
-  prove may_leave(early.service, early.history, first)
-    and may_leave(late.service, late.history, first)
 }
 
 // What the search for an earlier standing relies on.
@@ -196,8 +190,6 @@ proof fn none_is_lost(
   require early.teams.has(then), then.services.has(first)
   claim late.had(then.name, early.at, first.standing)
 
-  prove catalog.accounts.get(first.service.name)?.service == first.service
-
   if late.retirements.first_where(each => each.service == first.service) is some(left) {
     leaves_later(catalog, first, early.at, left, late.at)
   } else if late.teams.first_where(team => team.services.any(each => each.service == first.service))
@@ -205,14 +197,6 @@ proof fn none_is_lost(
       and team.services.first_where(each => each.service == first.service) is some(second) {
     service_agrees(catalog, first, early.at, second, late.at)
   }
-}
-
-// A service that hasn't left is under its own team.
-proof fn is_in_team(catalog: Catalog, report: Report, team: TeamReport, service: Service) {
-  require report.is_right(catalog), report.teams.has(team), service.team == team.name
-  require catalog.accounts.get(service.name)?.service == service
-  require every each in report.retirements { each.service != service }
-  claim team.services.any(each => each.service == service)
 }
 
 proof fn remaining_was_there(
@@ -230,7 +214,6 @@ proof fn remaining_was_there(
     never_returns(catalog, left, early.at, late, late_at)
   }
 
-  is_in_team(catalog, early, then, late.service)
   if then.services.first_where(each => each.service == late.service) is some(first) {
     service_agrees(catalog, first, early.at, late, late_at)
   }
@@ -251,7 +234,6 @@ proof fn retired_was_there(
     leaves_once(catalog, left, early.at, late, late_at)
   }
 
-  is_in_team(catalog, early, then, late.service)
   if then.services.first_where(each => each.service == late.service) is some(first) {
     leaves_later(catalog, first, early.at, late, late_at)
   }
