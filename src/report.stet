@@ -198,10 +198,9 @@ fn Report.standings_at(self, name: Str, hour: Hour) -> List<Standing> {
     every standing: Standing { result.has(standing) == @had(name, hour, standing) }
   }
 
-  team = @teams.first_where(each => each.name == name)
   var standings = List<Standing>()
-  if team is some(found) {
-    standings = found.services.map(each => standing_in(each.history, hour))
+  if @teams.first_where(each => each.name == name) is some(team) {
+    standings = team.services.map(each => standing_in(each.history, hour))
   }
 
   for each in @retirements {
