@@ -62,7 +62,8 @@ team, in order of service and then of incident id as text.
 ## Releases
 `gate RECORDS COUNTS --service NAME [--task ID] [--emergency] [--at TIME]` judges a release that would
 ship at TIME, after all those recorded at or before TIME. It prints the verdict, and then each reason
-for a hold. An unknown NAME or ID is a wrong option. A pipeline should ship only on exit code 0.
+for a hold. An unknown NAME or ID is a wrong option, and so is a service that's retired by TIME. A
+pipeline should ship only on exit code 0.
 
     tmp/main gate demo/records.json demo/counts.csv --service database --task T-2 --at 2027-01-07T00:00:00Z
 
@@ -97,6 +98,25 @@ Counts don't say when they arrived, so **a count that's supplied late can change
 A release that `gate` waived for missing data may then be listed as `clear`, which frees its waiver
 for another.
 
+## Retiring a service
+Give a service that's been shut down a `retired_at`, and keep its counts and records. The hour that
+ends then is the last for which it's judged. From that time on:
+
+- `standing` leaves it out, and its team stands where the worst of its other services does, in `gate`
+  and `releases` too. A team with none left is left out.
+- `history` keeps its changes up to and including that time, with no line for the retirement.
+- `gate` for it is a wrong option. Every command refuses records in which it has a release at or after
+  that time, whatever `--at` is.
+
+Retiring changes no charge, no other service's standing or figures, and no answer for an earlier time.
+Stray later counts are still accepted. There are two exceptions to leaving it out:
+
+- **Retiring doesn't lift a freeze.** A service that's frozen at its `retired_at` is still judged and
+  listed, and holds its team, until it thaws in the usual way. It leaves at that hour. A thaw takes
+  counts, so one that's shut down while it's frozen holds its team for good.
+- **`standing` still warns of its incidents,** until they've ended and their hours without data have
+  left the window. If its team is left out, they come last, under `Teams with no service left:`.
+
 ## The input
 Counts are CSV with the columns `service,hour,good,bad`, in any order. `hour` is when the hour
 starts. Leave out an hour that has no data. Records are JSON, as in
@@ -104,7 +124,7 @@ starts. Leave out an hour that has no data. Records are JSON, as in
 
 | List | Fields, with optional ones in brackets |
 |-|-|
-| `services` | `name`, `team`, `policy` |
+| `services` | `name`, `team`, [`retired_at`], `policy` |
 | a `policy` | `target` (%), [`window_days`: 28], [`caution_above`: 75], [`exit_below`: 50], [`min_coverage`: 90], [`stale_after`: 3] |
 | `incidents` | `id`, `service`, `from`, [`until`], [`findings`, each with `at_fault` and `found_at`] |
 | `exemptions` | `id`, `service`, `from`, `until`, `granted_at`, `reason` |
@@ -113,8 +133,8 @@ starts. Leave out an hour that has no data. Records are JSON, as in
 | `waivers` | `id`, `team`, `granted_at`, `expires_at`, `reason` |
 
 `caution_above` and `exit_below` are whole percentages of the allowance, and `min_coverage` of the
-window's hours. `stale_after` is 1 to 65,535 hours. Times are RFC 3339. `hour`, `from` and `until`
-have to be on the hour in UTC, and a period stops just before its `until`.
+window's hours. `stale_after` is 1 to 65,535 hours. Times are RFC 3339. `hour`, `from`, `until` and
+`retired_at` have to be on the hour in UTC, and a period stops just before its `until`.
 
 Supply every count since a service began, and not just its current window. Nothing is kept between
 runs. The counts begin at the start of the earliest hour with data for any service. If a required task
@@ -136,19 +156,22 @@ pub fn frozen_teams(records_json: Str, counts_csv: Str, now: Time) -> List<Text>
 }
 ```
 
-A `Report` also has each service's figures, history, thaw and warnings.
+A `Report` also has each service's figures, history, thaw and warnings. A service that has left is in
+its `retirements` instead, with the hour when it left, its history and its warnings.
 `charges.ledger(catalog, now)` gives the charges. Both are as of the last whole hour.
 
 `gate.decide(catalog, Proposal { service: "web", at: now })` gives a release's verdict and its holds,
-and fails with `Unknown` for a service or a task that isn't recorded. `gate.rulings(catalog, now)`
-gives the recorded releases, each with its standing and verdict. A breach is `:blocked` there.
+and fails with `Unknown` for a service or a task that isn't recorded, or with `Retired`.
+`gate.rulings(catalog, now)` gives the recorded releases, each with its standing and verdict. A breach
+is `:blocked` there.
 
 ## How sure it is
 **Proved,** for any records and counts that `Catalog` accepts
 - Each service is filed with all the counts, incidents, findings, exemptions and tasks that name it,
   and no others, except that no row of zeros is kept. None is skipped for naming an unknown service.
   No hour is counted twice.
-- The counts don't begin while a required task is already open.
+- The counts don't begin while a required task is already open, and no release shipped at or after its
+  service's `retired_at`.
 - The ledger lists each count with failures once, when its hour has ended, with one payer. That's
   the service that the latest finding blames, or with no finding the one that had them, or a recorded
   exemption of that service for that hour. A budget never pays for an hour that it's exempt from. No
@@ -158,12 +181,14 @@ gives the recorded releases, each with its standing and verdict. A breach is `:b
   holds for a window of any length, however late a finding or an exemption comes.
 - Its good requests and its hours with data are just those of its counts in that window. So an hour
   without data earns nothing, and it never improves a standing.
-- At every hour, a service's standing is the one that [the rules](#the-rules) give for those figures.
-  So a service that's below its target is frozen, and a freeze lifts exactly when spending is past the
-  exit threshold, there's enough data, and no required task is open.
-- Every service is reported, under its own team. A team stands where its worst service does, and its
-  earliest thaw is the last of theirs. No two teams' names differ only in case, outer spaces or how an
-  accent is typed.
+- At every hour until it leaves, a service's standing is the one that [the rules](#the-rules) give for
+  those figures. So a service that's below its target is frozen, and a freeze lifts exactly when
+  spending is past the exit threshold, there's enough data, and no required task is open.
+- A service leaves at the first hour, from its `retired_at` on, when it isn't frozen, and its history
+  stops there. So none leaves early, or in a freeze.
+- Every service that hasn't left is reported, under its own team, and no team is listed without one. A
+  team stands where the worst of those does, and its earliest thaw is the last of theirs. No two teams'
+  names differ only in case, outer spaces or how an accent is typed.
 - A `Report` warns of every incident that's still open, or that has an hour without data in its
   service's window, and of no other. Each warning has the true start and number of hours.
 - The forecast of a thaw assumes the best hour of the whole window that it's given. If every hour is
@@ -175,7 +200,8 @@ gives the recorded releases, each with its standing and verdict. A breach is `:b
   team or by a waiver in force, no waiver lets two through, and no emergency is blocked.
 - The gate's verdict follows the same rules, after the releases that are listed by its time. Its
   holds are just the team's frozen services, each with its own thaw, and any missing data. It's
-  `clear` exactly when there are none, and it fails only for an unknown service or task.
+  `clear` exactly when there are none, and it fails just for an unknown service or task, or a retired
+  service.
 
 The proofs begin after the files have been parsed, and stop at the library's answers, before
 they're printed. They cover calls that return: overflow and a refund of more than was charged are
@@ -188,6 +214,8 @@ checked at run time, and would stop the program.
   `Report` gives the forecast the service's current window and time.
 - On the same random records: that each release's listed verdict is what the gate gives when all
   that's dated later is left out of the records and counts, and the order of the gate's holds.
+- On those records, with and without a `retired_at`: that retiring a service changes no charge, no
+  warning, no other service's standing or figures, and no answer for an earlier time.
 - By examples: which of several exemptions is charged, which incident a charge names, which steps
   the way out of a freeze lists, and the order of teams and services.
 - Also by examples: that consistent records are accepted and inconsistent ones refused, reading the
