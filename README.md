@@ -183,35 +183,41 @@ is `:blocked` there.
   without data earns nothing, and it never improves a standing.
 - At every hour until it leaves, a service's standing is the one that [the rules](#the-rules) give for
   those figures. So a service that's below its target is frozen, and a freeze lifts exactly when
-  spending is past the exit threshold, there's enough data, and no required task is open.
+  spending is below `exit_below`, there's enough data, and no required task is open.
 - A service leaves at the first hour, from its `retired_at` on, when it isn't frozen, and its history
   stops there. So none leaves early, or in a freeze.
 - Every service that hasn't left is reported, under its own team, and no team is listed without one. A
-  team stands where the worst of those does, and its earliest thaw is the last of theirs. No two teams'
-  names differ only in case, outer spaces or how an accent is typed.
+  team stands where its worst remaining service does, and its earliest thaw is the last of its
+  services'. No two teams' names differ only in case, outer spaces or how an accent is typed.
 - A `Report` warns of every incident that's still open, or that has an hour without data in its
   service's window, and of no other. Each warning has the true start and number of hours.
-- The forecast of a thaw assumes the best hour of the whole window that it's given. If every hour is
-  that good and the tasks get done, the freeze lifts at the earliest thaw. Less traffic, more failures
-  or gaps in the data can't lift it sooner, while no charge is refunded.
+- A freeze lifts at its earliest thaw if the tasks get done, no more failures are charged to the
+  service, and every hour has as many good requests as the window's best, and at least one. Less
+  traffic, more failures or gaps in the data can't lift it sooner, unless a charge is moved or exempted.
+  Just the calculation is proved. That a `Report`, and so the gate, gives its result for the right
+  window and time is only tested.
 - Each release that has shipped is listed once, in its turn. Its standing is the one that a `Report`
   gives its team at that time, and its verdict is the one that [the rules](#releases) give after the
   releases before it. So a held release is let through only as an emergency, for an open task of its
-  team or by a waiver in force, no waiver lets two through, and no emergency is blocked.
+  team or by a waiver in force. No waiver is listed for two releases, and no emergency is blocked.
 - The gate's verdict follows the same rules, after the releases that are listed by its time. Its
   holds are just the team's frozen services, each with its own thaw, and any missing data. It's
   `clear` exactly when there are none, and it fails just for an unknown service or task, or a retired
   service.
 
-The proofs begin after the files have been parsed, and stop at the library's answers, before
-they're printed. They cover calls that return: overflow and a refund of more than was charged are
-checked at run time, and would stop the program.
+Each proof is about one set of records and counts, and not about what an earlier run said. A late count
+can free a waiver that was used. Backdating a `retired_at`, or editing a service's team or policy, can
+erase a freeze and its breaches.
+
+The proofs begin after the files and options have been read, and stop at the library's answers, before
+they're printed. They don't rule out a crash: an overflow, a refund of more than was charged, or asking
+the library's `Report.team` for a team with no service left would stop the program.
 
 **Only tested**
 - Against a slow model, on random records that span days or months, with windows of up to 90 days:
   that later records, the order of the records and rows of zeros change nothing, that trimmed counts
-  are refused only for an open task, that `standing` prints each warning once and in order, and that a
-  `Report` gives the forecast the service's current window and time.
+  are refused only for an open task, that `standing` prints each warning once and in order, and that
+  each earliest thaw in a `Report` is worked out for the right window and time.
 - On the same random records: that each release's listed verdict is what the gate gives when all
   that's dated later is left out of the records and counts, and the order of the gate's holds.
 - On those records, with and without a `retired_at`: that retiring a service changes no charge, no
@@ -219,8 +225,8 @@ checked at run time, and would stop the program.
 - By examples: which of several exemptions is charged, which incident a charge names, which steps
   the way out of a freeze lists, and the order of teams and services.
 - Also by examples: that consistent records are accepted and inconsistent ones refused, reading the
-  files, all that's printed, and the exit codes.
+  files and options, all that's printed, and the exit codes.
 
 The claims stand beside the code, and their lemmas are in src/proofs/. A year of counts for 100
-services takes about a second, and under 250 MB. So do `gate` and `releases`, with 50,000 releases and
-5,000 waivers as well.
+services takes about a second, and up to about 300 MB. So do `gate` and `releases`, with 50,000
+releases and 5,000 waivers as well.
