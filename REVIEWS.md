@@ -46,3 +46,62 @@ hour from 2027-01-01T00:00Z.
 Also seen, and already settled by tickets: a late count changes a listed verdict and frees its waiver,
 `gate` offers one waiver again until a release is recorded, trimming one service's counts forgets its
 freeze, and a dependency that froze before its first count thaws on one good request.
+
+## 2027-01-08, at 6708fb0: no bug found
+
+This review looked where the one above didn't, and doesn't repeat its seven questions.
+
+### What was tried
+- 619 printed thaws, on 400 random sets of records, each played forward with its best future and with
+  three worse ones. The best lifted the freeze at just that hour, and none lifted it sooner.
+- 1,608 releases, each put to `gate` with only the counts known by then, and then recorded, with
+  microseconds and in four time zones. `releases` agreed every time. So did `charges` and `standing`.
+- What other programs export: about 70 spellings of times and numbers, epoch times, byte-order marks,
+  CRLF, UTF-16, stray quotes, repeated columns and JSON keys, and nulls. Options left empty by an unset
+  shell variable. Each was read correctly or refused.
+- Other large inputs. A year of 1,000 services took 4 s and 1 GB. Three years of 100, each with a daily
+  incident and task, took 6 s. 50,000 tied releases of 5,000 retired services took 2 s, and the longest
+  window, in the year 9999, took 5 s. Case 8 was the only slow one.
+
+### For the owner to decide
+Each of these was seen, and the rules as written allow it. Unless it says otherwise, `web` and `api` are
+in team `shop`, with a target of 99, a window of 1 day, and 1,000 good requests an hour from
+2027-01-01T00:00Z. In "the freeze", `web` has 0 good and 500 bad at 09:00, so it's frozen from 10:00 for
+a day.
+
+1. **Blaming a vendor that has no counts blocks its team for good.** `vendor` is listed in `shop`, as
+   NOTES.md requires of a vendor that's blamed. `web` fails 1 request of 1,000, and a finding blames
+   `vendor`. Twelve weeks later `gate --service web` is still `blocked`, with a thaw one hour ahead.
+   Without the finding it's `clear`. Neither a later finding that takes the blame back nor retiring
+   `vendor` helps, but one made-up count does. Should a vendor be judged at all?
+2. **One team's bad row stops every team's emergency.** Put `api` in another team, and repeat one of its
+   counts. `gate --service web --emergency` exits 1, so a pipeline that follows README.md won't ship the
+   rollback. Should README.md tell pipelines what to do then?
+3. **A target that's written as a fraction is accepted.** `"target": 0.999` is 0.999%. A service that
+   fails 90% of its requests all day is then `clear`, and only the target in `standing` shows why.
+   Should a target below 1 be refused?
+4. **A service can fail every request and stay normal.** Windows are 28 days, and `api` is in another
+   team, with a year's exemption. An incident of `web` with no `until` blames `api`. After five weeks
+   of 0 good and 1,000 bad an hour, both are `normal`. `standing` warns of the open incident, but
+   `gate` says just `clear`. Should a window with no good request be normal? Should `gate` warn too?
+5. **One misdated row defeats the refusal of trimmed counts.** The required task T-1 has held the freeze
+   since 10:00. With counts from 12:00 the next day, `gate` rightly exits 1. Add
+   `api,1970-01-01T00:00:00Z,1,0`, and it says `clear`. Such a row for a new service with a 28-day
+   window also made a 4-day freeze last 25 days. Should a lone early count be refused?
+6. **`releases` can call a release that `gate` allowed a breach.** Both cases are in the freeze.
+   - With one waiver, `gate` waives R-9 at 12:00:00, and once that's recorded it blocks R-10 in the same
+     second. If R-10 ships anyway, it's listed as `waived` and R-9 as the `breach`, since "R-10" sorts
+     first. Should ties go by the order of the list?
+   - `gate --task T-1` says `fix T-1`. If the deploy closes the task, so that `done_at` equals
+     `shipped_at`, the release is a `breach`. Should a task be open at its `done_at`?
+7. **With `--service` given twice, only the last is judged.** In the freeze, with `api` in another team,
+   `gate --service web --service api` says `clear` and exits 0. Should it be a wrong option?
+8. **Incidents that are never closed make `gate` take minutes.** Each of 100 services has a few failures
+   every hour, and a weekly incident that blames one database, which has a nightly exemption. On three
+   years, `gate` takes 2 s. With every `until` left out it takes 159 s, though `charges` takes 4 s. One
+   unclosed incident a year for each service takes 25 s on five years. This isn't counted as a bug,
+   since the minutes take thousands of open incidents, and `standing` warns of each.
+
+Also seen, and already settled by tickets: a freeze lifts before its task is opened, or while its incident
+is open; a moved charge thaws though the incident's task is open under the first service; a teammate with
+no counts holds nothing; and a service that's idle at night never thaws with the default `min_coverage`.
