@@ -635,3 +635,47 @@ test "a retired service counts for its team's earlier releases only" with scenar
       """
   })
 }
+
+test "every command refuses blame for failures after the blamed service retired" with scenarios {
+  with_demo(() => {
+    incidents = `
+      "incidents": [{"id": "INC-1", "service": "web",
+        "from": "2027-01-01T01:00:00Z", "until": "2027-01-01T03:00:00Z",
+        "findings": [{"at_fault": "old", "found_at": "2027-01-01T03:00:00Z"},
+          {"at_fault": "web", "found_at": "2027-01-01T04:00:00Z"}]}]
+      `
+    counts = steady("web", 0, 2, 1000)
+      + [count("web", 3, 1000, 0), count("web", 2, 0, 5000)]
+      + steady("old", 0, 2, 1000)
+    write_inputs([service_json("web"), retired_json("old", 2)], counts, incidents)
+
+    command = each("standing", "history", "charges", "releases", "gate --service web")
+    at = each("2027-01-01T01:00:00Z", "2027-01-01T04:00:00Z")
+    expect run_command("{command} records.json counts.csv --at {at}")
+      == refusal(1, "incident INC-1 blames old for failures when it was already retired")
+  })
+}
+
+test "a retired service may be blamed for earlier failures, and for its own" with scenarios {
+  with_demo(() => {
+    incidents = `
+      "incidents": [
+        {"id": "INC-1", "service": "web", "from": "2027-01-01T01:00:00Z",
+          "findings": [{"at_fault": "old", "found_at": "2027-01-01T03:00:00Z"}]},
+        {"id": "INC-2", "service": "old",
+          "from": "2027-01-01T02:00:00Z", "until": "2027-01-01T03:00:00Z",
+          "findings": [{"at_fault": "old", "found_at": "2027-01-01T03:00:00Z"}]}
+      ]
+      `
+    counts = [count("web", 0, 1000, 0), count("web", 1, 900, 100), count("old", 2, 0, 7)]
+      + steady("web", 2, 4, 1000)
+      + steady("old", 0, 2, 1000)
+    write_inputs([service_json("web"), retired_json("old", 2)], counts, incidents)
+    expect run_demo("charges", "2027-01-01T04:00:00Z") == """
+      service,hour,failed,budget,exemption,incident
+      old,2027-01-01T02:00:00Z,7,old,,INC-2
+      web,2027-01-01T01:00:00Z,100,old,,INC-1
+
+      """
+  })
+}
