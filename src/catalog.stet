@@ -35,6 +35,11 @@ pub type Catalog {
     every count in account.counts { count.good > 0 or count.bad > 0 }
   }
 
+  claim every name, account in @accounts {
+    every count in account.counts { count.service == name }
+  }
+
+  claim every _, account in @accounts { not account.blames_retired(@accounts) }
   claim every id, task in @tasks { task.id == id }
   claim are_in_turn(@releases) and are_by_expiry(@waivers)
   claim @waivers.all_distinct(waiver => waiver.id)
@@ -50,6 +55,20 @@ pub spec fn Account.is_in_order(self) -> Bool {
     and every j in 0..@blames.size {
       every i in 0..j { @blames[i].found_at <= @blames[j].found_at }
     }
+}
+
+// Whether a finding blames another service for failures in an hour that began once it was retired.
+pub spec fn Account.blames_retired(self, accounts: Map<Text, Account>) -> Bool {
+  any blame in @blames {
+    blame.at_fault != @service.name
+      and accounts.get(blame.at_fault) is some(blamed)
+      and any count in @counts {
+        count.bad > 0
+          and blame.from <= count.hour
+          and not (blame.until is some(end) and end <= count.hour)
+          and blamed.service.is_retired(count.hour)
+      }
+  }
 }
 
 pub spec fn are_in_turn(releases: [Release]) -> Bool {

@@ -31,8 +31,12 @@ pub fn ledger(catalog: Catalog, now: Moment) -> List<Charge> {
     }
   }
 
+  // No service answers for failures that another had after it was retired.
+  claim every charge in result { spares_retired(catalog, charge.count, hour) }
+
   at = now.round_down(1h)
   counts = catalog.accounts.values().flat_map(account => account.counts)
+  prove every count in counts { count.bad == 0 or spares_retired(catalog, count, hour) }
   counts
     .filter(count => count.bad > 0 and count.hour + 1h <= at)
     .map(count => charge_for(catalog, count, at))
@@ -65,6 +69,14 @@ pub spec fn is_answerable(catalog: Catalog, name: Str, count: Count, now: Moment
     })
   } else {
     name == count.service
+  }
+}
+
+pub spec fn spares_retired(catalog: Catalog, count: Count, now: Moment) -> Bool {
+  every name, account in catalog.accounts {
+    if name != count.service and account.service.is_retired(count.hour) {
+      not is_answerable(catalog, name, count, now)
+    }
   }
 }
 

@@ -450,6 +450,28 @@ test "a service leaves when the model's does, with the model's history" (seed: u
   expect Report(world.catalog(), now).retirements.map(each => (each.service, each.history)) == left
 }
 
+test "retirements are refused just when a finding blames one for later failures" (seed: u64) {
+  var world = each(World(seed), World.slow(seed)), rng = random.new(seed)
+
+  // Trying every hour reaches both ends of each incident, and each side of each failure.
+  position = rng.below(3)
+  for at in 0..=last_hour {
+    world.records.services[position].retired_at = world.hour(at)
+    guilty = world.records.incidents.filter(
+      incident => incident.findings.any(finding => world.blames_retired(incident, finding))
+    )
+
+    _ = world.catalog() catch problem {
+      message = problem.message()
+      expect message.contains(" {world.records.services[position].name} ")
+        and guilty.any(incident => message.contains(" {incident.id} "))
+      continue
+    }
+
+    expect guilty.is_empty()
+  }
+}
+
 // The same world, had the service at this position never been retired.
 fn World.keeping(take self, position: Int) -> World {
   @records.services[position].retired_at = none

@@ -118,6 +118,20 @@ pub fn World.with_retirements(take self, seed: u64) -> World {
   self
 }
 
+// Whether a finding blames another service for failures from its `retired_at` on.
+pub fn World.blames_retired(self, incident: Incident, finding: Finding) -> Bool {
+  blamed =
+    @records.services.first_where(each => each.name == finding.at_fault) else panic("it's recorded")
+  retired_at = blamed.retired_at else return false
+  blamed.name != incident.service and @counts.any(each => {
+    each.service == incident.service
+      and each.bad > 0
+      and each.hour >= retired_at
+      and each.hour >= incident.from
+      and not (incident.until is some(until) and each.hour >= until)
+  })
+}
+
 fn slowed(at: Moment, pace: Int) -> Moment { hour(0) + (at - hour(0)) * pace }
 
 fn pick<T: Copy>(edit rng: Rng, choices: [T]) -> T { choices[rng.below(choices.size)] }
