@@ -19,6 +19,7 @@
 12. Each release is listed with the verdict that `gate` would have given just as it shipped. Nothing dated later changes it.
 13. Where the records are accepted, retiring a service changes no charge, and no answer for an earlier time.
 14. Retiring a service changes no other service's standing or figures.
+15. No finding moves one service's failures to another that was already retired when they happened.
 
 ## Other rules
 - Spending exactly the allowance meets the target, and doesn't freeze. Each threshold has to be passed, not just reached.
@@ -42,6 +43,7 @@
 - The earliest thaw assumes that no future hour is better than the best one in the window.
 - The whole input is refused, even for a record dated after the report, if it has an unknown JSON field, a repeated name or id, two counts for one service and hour, a name that isn't recorded, an empty period, a finding before its incident, a task done before it was opened, a waiver that doesn't expire after it's granted, or findings made at the same time that blame different services for the same failures.
 - It's also refused if two teams' names differ only in case, in spaces at either end, or in how an accent is typed.
+- Blame for failures since the blamed service retired is refused even if they're exempt. Of several such incidents, the refusal names the first by its service, then by `found_at`, and then by id.
 - If several required tasks were open when the counts begin, the refusal names the oldest, and then the lowest id. If no hour has data, no task is refused.
 - A count's `hour`, a `found_at`, a `granted_at`, an `expires_at`, a `shipped_at` and the time of a `Report` or a gate are in the years 0 to 9999, in UTC.
 - A target is above 0 and below 100, with up to four decimal places. A window is 1 to 65,535 days.
@@ -53,7 +55,7 @@
 - A service's team and policy have no dates, so editing either judges past releases afresh. A new service is in caution until its first count, so its team's earlier releases are listed with that standing at best.
 - A service that freezes in the hour that ends at its `retired_at` stays too. The thaw of a service that stayed is its last line in `history`, and it's left out from that hour on.
 - A `retired_at` may be in the past. Its team's releases since then are judged afresh, and a freeze that began after it never happened.
-- A retired service can still be blamed, and `charges` names its budget, but once it has left no standing feels the charge. Its open tasks still make its team's releases fixes, and a team with no service left may still have waivers.
+- A retired service can still be blamed for earlier failures, or for its own, and `charges` names its budget, but once it has left no standing feels the charge. Its open tasks still make its team's releases fixes, and a team with no service left may still have waivers.
 - `gate` refuses a retired service even for an emergency, or while it's still frozen. It says so ahead of an unknown `--task`.
 - `stale_after` may be longer than the window. A count for the hour that's still running isn't recent data.
 - Invalid records exit 1 even if `--service` or `--task` is unknown too, and lost output exits 3 whatever the verdict.

@@ -107,6 +107,11 @@ ends then is the last for which it's judged. From that time on:
 - `history` keeps its changes up to and including that time, with no line for the retirement.
 - `gate` for it is a wrong option. Every command refuses records in which it has a release at or after
   that time, whatever `--at` is.
+- It can't be blamed for another service's failures in an hour that starts then or later. Every command
+  refuses an incident that covers such an hour and has a finding that blames it, whatever `--at` is, and
+  even if a later finding replaces that one or the service is still frozen. So **give each incident
+  that blames it an `until`,** or the next failure stops every command. Blame for earlier failures is
+  accepted, however late it's found.
 
 Retiring changes no charge, no other service's standing or figures, and no answer for an earlier time.
 Stray later counts are still accepted. There are two exceptions to leaving it out:

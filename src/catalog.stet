@@ -152,6 +152,7 @@ pub type Problem =
   | two_team_spellings(Text, Text)
   | task_before_counts(Text, Moment)
   | release_when_retired(Text, Text)
+  | blamed_when_retired(Text, Text)
 
 pub fn Problem.message(self) -> Text {
   match self {
@@ -166,6 +167,8 @@ pub fn Problem.message(self) -> Text {
     :task_before_counts(id, start) =>
       "the counts begin at {format_time(start)}, when required task {id} was already open"
     :release_when_retired(id, name) => "release {id} shipped when {name} was already retired"
+    :blamed_when_retired(id, name) =>
+      "incident {id} blames {name} for failures when it was already retired"
   }
 }
 
@@ -264,6 +267,7 @@ pub fn Catalog.new(records: Records, take counts: List<Count>) -> Catalog {
   }
 
   if start is some(hour) { check_start(hour, tasks) }
+  for _, account in draft.accounts { account.check_blamed_services(draft.accounts) }
 
   tasks_by_id = Map.of(tasks, task => (task.id, task))
   Catalog {
@@ -438,6 +442,7 @@ fn Account.put_in_order(edit self) {
     every count in @counts { count.good > 0 or count.bad > 0 }
   }
 
+  claim every count in @counts { (old @counts).has(count) }
   claim is_permutation(with_data(@counts), with_data(old @counts))
   claim is_permutation(@incidents, old @incidents) and is_permutation(@blames, old @blames)
   claim is_permutation(@exemptions, old @exemptions) and is_permutation(@tasks, old @tasks)
@@ -484,6 +489,23 @@ fn Account.check_blames(self) {
           fail Problem.conflicting_findings(first.incident, second.incident)
         }
       }
+    }
+  }
+}
+
+// A service can't cause failures once it's retired, and blaming it could lift a freeze at no cost.
+fn Account.check_blamed_services(self, accounts: Map<Text, Account>) {
+  proved require @is_in_order()
+  claim fails == @blames_retired(accounts)
+
+  failed_hours = @counts.filter_map(count => if count.bad > 0 { count.hour } else { none })
+  for blame in @blames {
+    if blame.at_fault == @service.name { continue }
+    retired_at = accounts[blame.at_fault].service.retired_at else continue
+    start = max(blame.from, retired_at)
+    first = failed_hours.get(failed_hours.partition_point(hour => hour < start)) else continue
+    if blame.covers(first) {
+      fail Problem.blamed_when_retired(blame.incident, blame.at_fault)
     }
   }
 }

@@ -145,6 +145,24 @@ test "a release has to ship before its own service is retired" {
   expect Catalog(Records { services, releases: [late] }, []) fails :release_when_retired("R", "old")
 }
 
+test "of the incidents that blame a retired service, the same one is named in any order" {
+  incidents: List<Incident> = [
+    incident("I", "web", 0, 5, [("old", 9)]),
+    incident("J", "web", 5, 6, [("old", 9)]),
+    Incident { ..incident("K", "web", 0, 1, [("old", 9)]), until: none },
+  ]
+
+  // An exemption for either service makes no difference.
+  records = Records {
+    services: [service("web"), retired("old", 5)],
+    incidents: each(incidents, incidents.reversed()),
+    exemptions: [exemption("E", each("web", "old"), 0, 9, 0)],
+  }
+
+  counts = [count("web", 4, 0, 1), count("web", 5, 0, 1)]
+  expect Catalog(records, counts) fails :blamed_when_retired("J", "old")
+}
+
 test "a waiver has its own id, a team that's recorded, and some time in force" {
   first = waiver("W", "shop", 0, 1)
   expect with_waivers([first, waiver("W", "shop", 2, 3)]) fails :duplicate(:waiver, "W")

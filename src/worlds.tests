@@ -105,7 +105,7 @@ pub fn World.with_releases(take self, seed: u64) -> World {
   self
 }
 
-// Retires about half of the services, and drops the releases that they'd have shipped since.
+// Retires about half of the services, and drops the releases and findings that would be refused.
 pub fn World.with_retirements(take self, seed: u64) -> World {
   var rng = random.new(seed ^ 2)
   for edit service in @records.services {
@@ -114,6 +114,11 @@ pub fn World.with_retirements(take self, seed: u64) -> World {
     service.retired_at = at
     @records.releases.retain(each => each.service != service.name or each.shipped_at < at)
   }
+
+  @records.incidents = @records.incidents.map(incident => Incident {
+    ..incident,
+    findings: incident.findings.filter(finding => not @blames_retired(incident, finding)),
+  })
 
   self
 }
