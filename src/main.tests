@@ -679,3 +679,17 @@ test "a retired service may be blamed for earlier failures, and for its own" wit
       """
   })
 }
+
+test "a target that's written as a fraction is refused" with scenarios {
+  with_demo(() => {
+    web = service_json("web").replace("99", each("0.999", "1"))
+    write_inputs([web], [count("web", 0, 100, 900)])
+
+    command = each("standing", "gate --service web")
+    expect run_command("{command} records.json counts.csv --at 2027-01-01T01:00:00Z") == refusal(
+      1,
+      `records.json: "services[0].policy.target": must be above 1 and below 100. `
+        + "It's a percentage, such as 99.9",
+    )
+  })
+}
