@@ -52,6 +52,21 @@ test "a policy that's impossible or misspelled is refused" {
   expect policy_error(`{"target": 99, "exit_bellow": 10}`).contains("isn't allowed here")
 }
 
+test "a target is above 1 and below 100, and any other is told that it's a percentage" (
+  drawn: i32,
+) {
+  digits = each(Int(drawn), 0, 1, 9999, 10_001, 99_999, 999_999, 1_000_001)
+  for places in 0..=9 {
+    one = 10.pow(places)
+    answer = policy_error("\{\"target\": {digits}e-{places}}")
+    if one < digits < 100 * one and digits * 10_000 % one == 0 {
+      expect answer == "accepted"
+    } else {
+      expect answer.ends_with("It's a percentage, such as 99.9")
+    }
+  }
+}
+
 test "stale_after is 1 to 65,535 hours" {
   expect policy_error("\{\"target\": 99, \"stale_after\": {each(1, 65_535)}}") == "accepted"
   expect policy_error("\{\"target\": 99, \"stale_after\": {each(0, 65_536)}}")
