@@ -46,7 +46,7 @@
 - Blame for failures since the blamed service retired is refused even if they're exempt. Of several such incidents, the refusal names the first by its service, then by `found_at`, and then by id.
 - If several required tasks were open when the counts begin, the refusal names the oldest, and then the lowest id. If no hour has data, no task is refused.
 - A count's `hour`, a `found_at`, a `granted_at`, an `expires_at`, a `shipped_at` and the time of a `Report` or a gate are in the years 0 to 9999, in UTC.
-- A target is above 0 and below 100, with up to four decimal places. A window is 1 to 65,535 days.
+- A target has up to four decimal places, and whatever is wrong with one, the message says that it's a percentage. A window is 1 to 65,535 days.
 - The printed allowance is rounded down and the share used is rounded up, to a tenth. Decisions use exact values. A thaw after the year 9999 is printed as that year's last moment, and an incident's start before the year 0 with a sign and six digits for its year.
 - In the CSV from `charges` and `releases`, a name that a spreadsheet would run as a formula gets a `'` in front.
 - A waiver's team has to be spelled just as a service spells it, and its reason can't be blank.

@@ -137,6 +137,7 @@ starts. Leave out an hour that has no data. Records are JSON, as in
 | `releases` | `id`, `service`, `shipped_at`, [`task`], [`emergency`: false] |
 | `waivers` | `id`, `team`, `granted_at`, `expires_at`, `reason` |
 
+`target` is a percentage above 1 and below 100, such as 99.9, so a fraction such as 0.999 is refused.
 `caution_above` and `exit_below` are whole percentages of the allowance, and `min_coverage` of the
 window's hours. `stale_after` is 1 to 65,535 hours. Times are RFC 3339. `hour`, `from`, `until` and
 `retired_at` have to be on the hour in UTC, and a period stops just before its `until`.

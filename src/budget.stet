@@ -4,8 +4,9 @@ import json { Json }
 
 pub type Percent = Decimal(4)
 
-// At 100% there would be no allowance, and so no way out of a freeze.
-pub type Target = Percent where 0 < it < 100, "must be above 0 and below 100"
+// At 100% there would be no allowance, and so no way out of a freeze. A target of 1 or less is a
+// fraction that was meant as a percentage.
+pub type Target = Percent where 1 < it < 100, "must be above 1 and below 100"
 
 pub type Threshold = Int where 1 <= it <= 100
 pub type Days = Int where 1 <= it <= 65_535

@@ -670,7 +670,8 @@ test "a retired service may be blamed for earlier failures, and for its own" wit
     counts = [count("web", 0, 1000, 0), count("web", 1, 900, 100), count("old", 2, 0, 7)]
       + steady("web", 2, 4, 1000)
       + steady("old", 0, 2, 1000)
-    write_inputs([service_json("web"), retired_json("old", 2)], counts, incidents)
+    services = [service_json("web"), retired_json("old", 2).replace("99", "1.0001")]
+    write_inputs(services, counts, incidents)
     expect run_demo("charges", "2027-01-01T04:00:00Z") == """
       service,hour,failed,budget,exemption,incident
       old,2027-01-01T02:00:00Z,7,old,,INC-2

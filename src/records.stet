@@ -120,7 +120,14 @@ pub fn Task.is_open(self, now: Moment) -> Bool {
 pub fn Waiver.is_in_force(self, now: Moment) -> Bool { @granted_at <= now < @expires_at }
 
 // An unknown field is refused, since a misspelled threshold would silently take its default.
-pub fn parse_records(text: Str) -> Records { json.decode_strict<Records>(text) }
+pub fn parse_records(text: Str) -> Records {
+  json.decode_strict<Records>(text) catch e {
+    if not e.path.ends_with(".policy.target") { fail e }
+
+    // Target's own message can't say this, since 0.99999 is refused for its places first.
+    fail json.Error { ..e, reason: "{e.reason}. It's a percentage, such as 99.9" }
+  }
+}
 
 pub fn parse_counts(text: Str) -> List<Count> { csv.decode<Count>(text, ',') }
 

@@ -44,9 +44,10 @@ test "a policy needs only a target" {
 
 test "a policy that's impossible or misspelled is refused" {
   expect policy_error(`{"target": 100}`)
-    == `"services[0].policy.target": must be above 0 and below 100`
+    == `"services[0].policy.target": must be above 1 and below 100. It's a percentage, such as 99.9`
   expect policy_error(`{"target": 99.99999}`)
-    == `"services[0].policy.target": must have at most 4 digits after the point`
+    == `"services[0].policy.target": must have at most 4 digits after the point. `
+      + "It's a percentage, such as 99.9"
   expect policy_error(`{"target": 99, "exit_below": 101}`)
     == `"services[0].policy.exit_below": must be 1 to 100`
   expect policy_error(`{"target": 99, "exit_bellow": 10}`).contains("isn't allowed here")
