@@ -694,3 +694,29 @@ test "a target that's written as a fraction is refused" with scenarios {
     )
   })
 }
+
+fn given_twice(option: Str) -> CommandResult { refusal(2, "{option} was given twice (see --help)") }
+
+test "giving --service, --task or --at twice is a wrong option" with scenarios {
+  with_demo(() => {
+    (first, second) = ("2027-01-07T00:00:00Z", each("2027-01-05T00:00:00Z", "2027-01-07T00:00:00Z"))
+    for command in ["standing", "history", "charges", "releases", "gate --service database"] {
+      expect run_command("{command} --at {first} records.json counts.csv --at={second}")
+        == given_twice("--at")
+    }
+
+    expect ask_gate("--service database --service checkout --at {first}")
+      == given_twice("--service")
+    expect ask_gate("--service database --task T-1 --task T-2 --at {first}")
+      == given_twice("--task")
+  })
+}
+
+test "an emergency is let through even if it's marked twice" with scenarios {
+  with_demo(() => {
+    expect ask_gate("--service database --emergency --emergency --at 2027-01-07T00:00:00Z")
+      == let_through(
+        "emergency\n  database is frozen until 2027-01-07T16:00:00Z at the earliest.\n"
+      )
+  })
+}
