@@ -27,7 +27,8 @@ Team shop: normal
 In place of `standing`, `history` lists every change of standing, and `charges` lists who pays for
 each hour's failures, as CSV. `--at` defaults to now. The exit code is 0 for a report, even of a
 freeze, 1 for invalid records, 2 for a wrong option or an unreadable file, and 3 if output was lost.
-[`gate`](#releases) exits with 4 for a release that's blocked.
+[`gate`](#releases) exits with 4 for a release that's blocked. Giving `--service`, `--task` or `--at`
+twice is a wrong option.
 
 ## The rules
 A service's **requests** are its good ones and the failures charged to it, over its window. Its

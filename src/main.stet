@@ -88,7 +88,7 @@ fn run_gate(inputs: GateInputs) -> Output {
 }
 
 fn main() -> u8 {
-  options = cli.read<Options>("error-budget") catch e { return cli.report(e) }
+  options = cli.read<Options>("error-budget", reject_repeats: true) catch e { return cli.report(e) }
   output = run(options.command) catch e {
     return match e {
       InvalidInput(invalid) => io.report(1, "error-budget: {system.unquoted_line(invalid.message)}")
