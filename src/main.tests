@@ -720,3 +720,51 @@ test "an emergency is let through even if it's marked twice" with scenarios {
       )
   })
 }
+
+test "the gate says which frozen services have no recent data, or are retired" with scenarios {
+  with_demo(() => {
+    incidents = `
+      "incidents": [{"id": "INC-1", "service": "web",
+        "from": "2027-01-01T00:00:00Z", "until": "2027-01-01T01:00:00Z",
+        "findings": [{"at_fault": "vendor", "found_at": "2027-01-01T01:00:00Z"}]}]
+      `
+    services = [
+      service_json("web").replace("}}", `, "stale_after": 1}}`),
+      retired_json("old", 2).replace("}}", `, "stale_after": 2}}`),
+      retired_json("fax", 2),
+      service_json("vendor"),
+    ]
+    counts = [count("web", 0, 999, 1)]
+      + steady("web", 1, 4, 1000)
+      + [count("old", 0, 1000, 0), count("old", 1, 0, 500)]
+      + [count("fax", 0, 1000, 0), count("fax", 1, 0, 500)]
+    write_inputs(services, counts, incidents)
+    stdout = """
+      blocked
+        fax is frozen until 2027-01-02T02:00:00Z at the earliest.
+          It was frozen when it was retired, so it stays until it thaws.
+        old is frozen until 2027-01-02T02:00:00Z at the earliest.
+          It has no recent data, and can't thaw without counts.
+          It was frozen when it was retired, so it stays until it thaws.
+        vendor is frozen until 2027-01-02T01:00:00Z at the earliest.
+          It has no recent data, and can't thaw without counts.
+
+      """
+    expect ask_gate("--service web --at 2027-01-01T04:30:00Z")
+      == CommandResult { exit_code: 4, stdout }
+  })
+}
+
+test "a release's own frozen service is told of its missing data in both ways" with scenarios {
+  with_demo(() => {
+    counts = [count("web", 0, 900, 100), count("web", 3, 0, 0), count("web", 4, 1000, 0)]
+    write_inputs([service_json("web")], counts)
+    expect ask_gate("--service web --emergency --at 2027-01-01T04:30:00Z") == let_through("""
+      emergency
+        web is frozen until 2027-01-02T02:00:00Z at the earliest.
+          It has no recent data, and can't thaw without counts.
+        web has no recent data.
+
+      """)
+  })
+}
