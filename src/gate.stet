@@ -4,7 +4,7 @@ part proofs/gate
 
 import ./catalog { Account, Catalog, Kind, are_by_expiry, expires_first }
 import ./records { Hour, Name, Release, Time, Waiver }
-import ./report { Report, TeamReport, stood }
+import ./report { Report, ServiceReport, TeamReport, stood }
 import ./standing { Standing }
 
 // `fix` has the task's id, and `waived` the waiver's.
@@ -16,8 +16,15 @@ pub data Proposal { service: Text, at: Time, task: Text? = none, emergency: Bool
 // A recorded release, with its team's standing and its verdict as it shipped.
 pub data Ruling { release: Release, standing: Standing, verdict: Verdict }
 
-// A reason to hold a release. Each names a service, and `frozen` has its earliest thaw.
-pub type Hold = frozen(Name, Hour) | no_recent_data(Name)
+// A reason to hold a release. `no_recent_data` names the release's own service.
+pub type Hold = frozen(Freeze) | no_recent_data(Name)
+
+pub data Freeze {
+  service: Name,
+  earliest_thaw: Hour,
+  has_recent_data: Bool,  // by its own `stale_after`. It can't thaw without counts
+  is_retired: Bool,
+}
 
 // The holds are the team's frozen services in order of name, and then missing data.
 pub data Decision { verdict: Verdict, holds: List<Hold> }
@@ -120,15 +127,28 @@ pub spec fn has_excuse(catalog: Catalog, proposal: Proposal) -> Bool {
     )
 }
 
-// Whether these are just the team's frozen services, each with its own thaw, and any missing data.
-pub spec fn are_holds(holds: [Hold], team: TeamReport, account: Account, end: Hour) -> Bool {
+// Whether these are just the team's frozen services, each with its own facts, and any missing data.
+pub spec fn are_holds(
+  holds: [Hold],
+  catalog: Catalog,
+  team: TeamReport,
+  account: Account,
+  end: Hour,
+) -> Bool {
   every hold: Hold {
     holds.has(hold) == match hold {
-      :frozen(name, thaw) =>
-        team.services.any(each => each.service.name == name and each.thaw?.earliest == thaw)
+      :frozen(freeze) => team.services.any(each => freeze.describes(each, catalog, end))
       :no_recent_data(name) => name == account.service.name and is_stale(account, end)
     }
   }
+}
+
+pub spec fn Freeze.describes(self, report: ServiceReport, catalog: Catalog, end: Hour) -> Bool {
+  account = catalog.accounts.get(report.service.name) else return false
+  @service == report.service.name
+    and report.thaw?.earliest == @earliest_thaw
+    and @has_recent_data == not is_stale(account, end)
+    and @is_retired == (account.service.retired_at is some(retired) and retired <= end)
 }
 
 // The releases that have shipped by `now`, in order of time and then of id.
@@ -166,7 +186,7 @@ pub fn decide(catalog: Catalog, proposal: Proposal) -> Decision {
     own = catalog.account(proposal.service)
     reported = Report(catalog, proposal.at).team(own.service.team)
     is_due(result.verdict, catalog, proposal, reported.standing, rulings(catalog, proposal.at))
-      and are_holds(result.holds, reported, own, proposal.at.round_down(1h))
+      and are_holds(result.holds, catalog, reported, own, proposal.at.round_down(1h))
   }
 
   // Nothing that's held gets through without an excuse, and nothing is held without a reason.
@@ -187,19 +207,24 @@ pub fn decide(catalog: Catalog, proposal: Proposal) -> Decision {
   proof frozen_has_thaw(catalog, report, team)
   Decision {
     verdict: Log(catalog, report, proposal.at).verdict(catalog, proposal, team.standing),
-    holds: holds_on(team, account, report.at),
+    holds: holds_on(catalog, team, account, report.at),
   }
 }
 
-fn holds_on(team: TeamReport, account: Account, hour: Hour) -> List<Hold> {
+fn holds_on(catalog: Catalog, team: TeamReport, account: Account, hour: Hour) -> List<Hold> {
   proved require account.is_in_order()
     and every count in account.counts { count.good > 0 or count.bad > 0 }
-  claim are_holds(result, team, account, hour)
+  claim are_holds(result, catalog, team, account, hour)
   claim result.is_empty()
     == (team.services.all(each => each.thaw is none) and not is_stale(account, hour))
 
   var holds = team.services.filter_map(each => {
-    each.thaw.map(thaw => Hold.frozen(each.service.name, thaw.earliest))
+    each.thaw.map(thaw => Hold.frozen(Freeze {
+      service: each.service.name,
+      earliest_thaw: thaw.earliest,
+      has_recent_data: true,
+      is_retired: false,
+    }))
   })
 
   if not has_recent_data(account, hour) { holds.push(:no_recent_data(account.service.name)) }

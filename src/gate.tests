@@ -121,9 +121,31 @@ fn with_api_retired(at: Int, counted_until: Int, take tasks: List<Task> = []) ->
 test "retiring a frozen service doesn't lift its team's freeze" {
   catalog = with_api_retired(each(31, 35), 35)
   expect verdicts(catalog) == [Verdict.blocked; 5]
+
+  freeze = Freeze {
+    service: "api",
+    earliest_thaw: hour(55),
+    has_recent_data: true,
+    is_retired: true,
+  }
+
   expect decide(catalog, Proposal { service: "web", at: hour(35) })
-    == Decision { verdict: :blocked, holds: [:frozen("api", hour(55))] }
+    == Decision { verdict: :blocked, holds: [:frozen(freeze)] }
   expect decide(catalog, Proposal { service: "api", at: hour(35) }) fails Retired { service: "api" }
+}
+
+test "a freeze says that its service is retired, or has no recent data, from just that moment" {
+  (at, is_retired, has_data) = each(
+    (hour(35) - 1us, false, true),
+    (hour(35), true, true),
+    (hour(38) - 1us, true, true),
+    (hour(38), true, false),
+    (hour(9000), true, false),
+  )
+  expect decide(with_api_retired(35, 35), Proposal { service: "web", at }).holds
+      is [:frozen(freeze)]
+    and freeze.is_retired == is_retired
+    and freeze.has_recent_data == has_data
 }
 
 test "a service that's retired while frozen leaves for good once it has thawed" {

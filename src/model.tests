@@ -3,7 +3,7 @@
 import random
 import ./budget { Usage }
 import ./charges { Payer, ledger }
-import ./gate { Decision, Hold, Proposal, Ruling, Verdict }
+import ./gate { Decision, Freeze, Hold, Proposal, Ruling, Verdict }
 import ./helpers { count, hour }
 import ./records { Count, Finding, Release, Service, format_time }
 import ./render
@@ -427,7 +427,14 @@ test "the gate gave each release its listed verdict, from what was known as it s
     team = Report(past.catalog(), now).team(model_service(world, release.service).team)
     var holds = List<Hold>()
     for each in team.services.sorted_by(each => each.service.name[..]) {
-      if each.thaw is some(thaw) { holds.push(:frozen(each.service.name, thaw.earliest)) }
+      thaw = each.thaw else continue
+      service = model_service(world, each.service.name)
+      holds.push(:frozen(Freeze {
+        service: service.name,
+        earliest_thaw: thaw.earliest,
+        has_recent_data: not model_is_stale(world, service.name, now),
+        is_retired: service.retired_at is some(retired) and retired <= now,
+      }))
     }
 
     if model_is_stale(world, release.service, now) { holds.push(:no_recent_data(release.service)) }

@@ -80,7 +80,8 @@ pub fn decision(decided: Decision) -> Text {
   }
 
   reasons = decided.holds.map(hold => match hold {
-    :frozen(name, thaw) => "  {name} is frozen until {format_time(thaw)} at the earliest."
+    :frozen(freeze) =>
+      "  {freeze.service} is frozen until {format_time(freeze.earliest_thaw)} at the earliest."
     :no_recent_data(name) => "  {name} has no recent data."
   })
 
