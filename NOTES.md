@@ -1,8 +1,7 @@
 # Notes
 
 ## Open questions
-- Should retiring a frozen service lift its team's freeze? The ticket on retiring leaves a service out from `retired_at` on, but doesn't name rules 3 and 6, which that would break. So a service that's frozen then stays, and holds its team, until it thaws in the usual way. That takes counts, so one that's shut down while frozen still blocks its team for good. If it shouldn't, do its required tasks have to be done first?
-- Should `standing` stop warning of a retired service's incidents? That ticket doesn't name rule 9 either, so it still warns of them, though it leaves the service out.
+- May a finding give a retired service back its own stray failures, after an earlier finding moved them to another service? That moves failures to a service that was already retired, but only blame of *another* service is to be refused. So it's accepted, and the charge ends up where it would be with no finding.
 
 ## Rules that must always hold
 1. Each failed request is charged to exactly one budget, or to a recorded exemption.
@@ -20,6 +19,7 @@
 13. Where the records are accepted, retiring a service changes no charge, and no answer for an earlier time.
 14. Retiring a service changes no other service's standing or figures.
 15. No finding moves one service's failures to another that was already retired when they happened.
+16. When a frozen service has no recent data or is retired, the gate says so.
 
 ## Other rules
 - Spending exactly the allowance meets the target, and doesn't freeze. Each threshold has to be passed, not just reached.

@@ -48,6 +48,9 @@ A team stands where its worst service does. An hour's failures are charged to th
 latest finding blames, or with no finding to the one that had them. If that service has an exemption
 for the hour, they're charged to the exemption instead. [NOTES.md](NOTES.md) has the finer points.
 
+An outside vendor has to be listed as a service before it can be blamed. **List a vendor in a team of
+its own.** With no counts it has no allowance, so one failure freezes it, and it can't thaw.
+
 `standing` also warns of two things, which change no standing and no charge:
 
 ```text
@@ -72,6 +75,17 @@ pipeline should ship only on exit code 0.
 fix T-2
   database is frozen until 2027-01-07T16:00:00Z at the earliest.
 ```
+
+An earliest thaw is a best case, which assumes that counts keep coming. So under a frozen service's
+line, `gate` adds whichever of these apply:
+
+```text
+    It has no recent data, and can't thaw without counts.
+    It was frozen when it was retired, so it stays until it thaws.
+```
+
+The first is for a service with no data in its own `stale_after` hours, ending at the last whole hour.
+The second applies from its `retired_at` on.
 
 A release is **held** if its team is frozen at the last whole hour, or if its own service, even a new
 one, has no data in the `stale_after` hours that end then. Its verdict is the first that fits:
@@ -119,7 +133,8 @@ Stray later counts are still accepted. There are two exceptions to leaving it ou
 
 - **Retiring doesn't lift a freeze.** A service that's frozen at its `retired_at` is still judged and
   listed, and holds its team, until it thaws in the usual way. It leaves at that hour. A thaw takes
-  counts, so one that's shut down while it's frozen holds its team for good.
+  counts, so one that's shut down while it's frozen holds its team for good. **Keep a frozen service
+  running until it thaws.**
 - **`standing` still warns of its incidents,** until they've ended and their hours without data have
   left the window. If its team is left out, they come last, under `Teams with no service left:`.
 
@@ -168,7 +183,8 @@ its `retirements` instead, with the hour when it left, its history and its warni
 `charges.ledger(catalog, now)` gives the charges. Both are as of the last whole hour.
 
 `gate.decide(catalog, Proposal { service: "web", at: now })` gives a release's verdict and its holds,
-and fails with `Unknown` for a service or a task that isn't recorded, or with `Retired`.
+and fails with `Unknown` for a service or a task that isn't recorded, or with `Retired`. Each frozen
+service's hold is a `Freeze`, with its `earliest_thaw`, `has_recent_data` and `is_retired`.
 `gate.rulings(catalog, now)` gives the recorded releases, each with its standing and verdict. A breach
 is `:blocked` there.
 

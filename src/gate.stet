@@ -218,14 +218,24 @@ fn holds_on(catalog: Catalog, team: TeamReport, account: Account, hour: Hour) ->
   claim result.is_empty()
     == (team.services.all(each => each.thaw is none) and not is_stale(account, hour))
 
-  var holds = team.services.filter_map(each => {
-    each.thaw.map(thaw => Hold.frozen(Freeze {
-      service: each.service.name,
+  var holds = List<Hold>()
+  for at, each in team.services {
+    invariant holds.is_empty() == team.services[..at].all(done => done.thaw is none)
+    invariant every hold: Hold {
+      holds.has(hold)
+        == (hold is :frozen(freeze)
+          and team.services[..at].any(done => freeze.describes(done, catalog, hour)))
+    }
+
+    thaw = each.thaw else continue
+    frozen = catalog.account(each.service.name)
+    holds.push(:frozen(Freeze {
+      service: frozen.service.name,
       earliest_thaw: thaw.earliest,
-      has_recent_data: true,
-      is_retired: false,
+      has_recent_data: has_recent_data(frozen, hour),
+      is_retired: frozen.service.is_retired(hour),
     }))
-  })
+  }
 
   if not has_recent_data(account, hour) { holds.push(:no_recent_data(account.service.name)) }
   holds

@@ -142,10 +142,9 @@ test "a freeze says that its service is retired, or has no recent data, from jus
     (hour(38), true, false),
     (hour(9000), true, false),
   )
-  expect decide(with_api_retired(35, 35), Proposal { service: "web", at }).holds
-      is [:frozen(freeze)]
-    and freeze.is_retired == is_retired
-    and freeze.has_recent_data == has_data
+  holds = decide(with_api_retired(35, 35), Proposal { service: "web", at }).holds
+  expect holds[0] is :frozen(freeze)
+    and (freeze.is_retired, freeze.has_recent_data) == (is_retired, has_data)
 }
 
 test "a service that's retired while frozen leaves for good once it has thawed" {

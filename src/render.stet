@@ -4,7 +4,7 @@ import printf
 import unicode
 import ./budget { Policy, Usage }
 import ./charges { Charge }
-import ./gate { Decision, Ruling }
+import ./gate { Decision, Freeze, Ruling }
 import ./records { Service, Task, format_time }
 import ./replay { Change }
 import ./report { Report, Retirement, ServiceReport, TeamReport }
@@ -79,14 +79,26 @@ pub fn decision(decided: Decision) -> Text {
     :blocked => "blocked"
   }
 
-  reasons = decided.holds.map(hold => match hold {
-    :frozen(freeze) =>
-      "  {freeze.service} is frozen until {format_time(freeze.earliest_thaw)} at the earliest."
-    :no_recent_data(name) => "  {name} has no recent data."
+  reasons = decided.holds.flat_map(hold => match hold {
+    :frozen(freeze) => freeze_lines(freeze)
+    :no_recent_data(name) => ["  {name} has no recent data."]
   })
 
   ([verdict] + reasons).map(line => "{printf.replace_control_chars(line)}\n").join("")
 }
+
+fn freeze_lines(freeze: Freeze) -> List<Text> {
+  thaw = format_time(freeze.earliest_thaw)
+  var lines: List<Text> = ["  {freeze.service} is frozen until {thaw} at the earliest."]
+  if not freeze.has_recent_data {
+    lines.push("    It has no recent data, and can't thaw without counts.")
+  }
+
+  if freeze.is_retired { lines.push(retired_line) }
+  lines
+}
+
+const retired_line = "    It was frozen when it was retired, so it stays until it thaws."
 
 // CSV, in which a release that shipped though it was blocked is a breach.
 pub fn releases(rulings: [Ruling]) -> Text {
@@ -139,9 +151,7 @@ fn team_lines(team: TeamReport, at: Moment) -> List<Text> {
   var lines: List<Text> = ["Team {team.name}: frozen until {format_time(earliest)} at the earliest"]
   for each in team.services {
     if each.thaw is some(thaw) { lines.append(thaw_lines(each, thaw)) }
-    if each.service.is_retired(at) {
-      lines.push("    It was frozen when it was retired, so it stays until it thaws.")
-    }
+    if each.service.is_retired(at) { lines.push(retired_line) }
   }
 
   lines
