@@ -49,16 +49,16 @@ test "data is recent for stale_after hours, once its own hour has ended" {
     == [:blocked, :clear, :clear, :blocked]
 }
 
-test "a fix is for a task of the team, from the moment it's opened until it's done" {
+test "a fix is for a task of the team, from the moment it's opened to the moment it's done" {
   (opened, done) = (hour(40) + 10m, hour(41) + 20m)
   tasks: List<Task> = [
     Task { ..task("T", "api", 0), required: each(true, false), opened_at: opened, done_at: done },
     task("U", "db", 35),
   ]
 
-  releases = shipped([opened - 1us, opened, done - 1us, done])
+  releases = shipped([opened - 1us, opened, done - 1us, done, done + 1us])
   expect verdicts(catalog_with(releases.map(one => Release { ..one, task: "T" }), tasks: tasks))
-    == [:blocked, :fix("T"), :fix("T"), :blocked]
+    == [:blocked, :fix("T"), :fix("T"), :fix("T"), :blocked]
   expect verdicts(catalog_with([Release { ..releases[1], task: "U" }], tasks: tasks)) == [:blocked]
 }
 

@@ -372,9 +372,9 @@ test "releases lists each verdict in turn, up to the exact time" with scenarios 
       R-1,web,2027-01-01T01:59:00Z,normal,clear,
       R-2,web,2027-01-01T02:00:00Z,frozen,emergency,
       R-3,web,2027-01-01T02:10:00Z,frozen,fix,T-1
-      R-4,web,2027-01-01T03:30:00Z,frozen,waived,W-10
-      R-10,web,2027-01-01T04:00:00Z,frozen,waived,W-2
-      R-9,web,2027-01-01T04:00:00Z,frozen,breach,
+      R-4,web,2027-01-01T03:30:00Z,frozen,fix,T-1
+      R-10,web,2027-01-01T04:00:00Z,frozen,waived,W-10
+      R-9,web,2027-01-01T04:00:00Z,frozen,waived,W-2
       R-11,web,2027-01-01T04:20:00Z,frozen,breach,
 
       """
@@ -465,6 +465,28 @@ test "a fix needn't wait for the hour, and comes before a waiver" with scenarios
     write_inputs([service_json("web"), service_json("api")], counts, lists)
     expect ask_gate("--service web --task T-1 --at 2027-01-01T02:30:00Z")
       == let_through("fix T-1\n  api is frozen until 2027-01-01T21:00:00Z at the earliest.\n")
+  })
+}
+
+test "a release that ships just as its task is done is a fix" with scenarios {
+  with_demo(() => {
+    lists = `
+      "tasks": [{"id": "T-1", "service": "web", "title": "Mend it",
+        "opened_at": "2027-01-01T01:00:00Z", "done_at": "2027-01-01T02:30:00Z"}],
+      "waivers": [{"id": "W-1", "team": "shop", "reason": "Agreed launch",
+        "granted_at": "2027-01-01T01:00:00Z", "expires_at": "2027-01-01T09:00:00Z"}]
+      `
+    write_inputs(
+      [service_json("web")],
+      [count("web", 0, 900, 100), count("web", 1, 1000, 0)],
+      lists,
+    )
+
+    hold = "  web is frozen until 2027-01-01T21:00:00Z at the earliest.\n"
+    expect ask_gate("--service web --task T-1 --at 2027-01-01T02:30:00Z")
+      == let_through("fix T-1\n{hold}")
+    expect ask_gate("--service web --task T-1 --at 2027-01-01T02:30:00.000001Z")
+      == let_through("waived W-1\n{hold}")
   })
 }
 
