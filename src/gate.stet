@@ -54,7 +54,7 @@ pub spec fn is_due(
   }
 
   if proposal.emergency { return verdict is :emergency }
-  if proposal.task is some(id) and is_open_task(catalog, id, team, proposal.at) {
+  if proposal.task is some(id) and is_fix_for(catalog, id, team, proposal.at) {
     return verdict is :fix(named) and named == id
   }
 
@@ -81,12 +81,12 @@ pub spec fn is_stale(account: Account, end: Hour) -> Bool {
   })
 }
 
-pub spec fn is_open_task(catalog: Catalog, id: Str, team: Str, now: Moment) -> Bool {
+pub spec fn is_fix_for(catalog: Catalog, id: Str, team: Str, now: Moment) -> Bool {
   task = catalog.tasks.get(id) else return false
   catalog.accounts.get(task.service) is some(account)
     and account.service.team == team
     and task.opened_at <= now
-    and not (task.done_at is some(done) and done <= now)
+    and not (task.done_at is some(done) and done < now)
 }
 
 pub spec fn is_usable(waiver: Waiver, team: Str, now: Moment, earlier: [Ruling]) -> Bool {
@@ -121,7 +121,7 @@ pub spec fn are_all_by(list: [Ruling], catalog: Catalog, now: Moment) -> Bool {
 pub spec fn has_excuse(catalog: Catalog, proposal: Proposal) -> Bool {
   team = catalog.accounts.get(proposal.service)?.service.team else return false
   proposal.emergency
-    or (proposal.task is some(id) and is_open_task(catalog, id, team, proposal.at))
+    or (proposal.task is some(id) and is_fix_for(catalog, id, team, proposal.at))
     or catalog.waivers.any(
       each => each.team == team and each.granted_at <= proposal.at < each.expires_at
     )

@@ -159,7 +159,7 @@ fn model_verdict(world: World, release: Release, standing: Standing, earlier: [R
   if release.emergency { return :emergency }
   for task in world.records.tasks {
     if release.task != task.id or model_service(world, task.service).team != team { continue }
-    if task.opened_at <= now and not (task.done_at is some(done) and done <= now) {
+    if task.opened_at <= now and not (task.done_at is some(done) and done < now) {
       return :fix(task.id)
     }
   }
@@ -440,6 +440,23 @@ test "the gate gave each release its listed verdict, from what was known as it s
     if model_is_stale(world, release.service, now) { holds.push(:no_recent_data(release.service)) }
     expect team.standing == standing
     expect gate.decide(past.catalog(), proposal) == Decision { verdict, holds }
+  }
+}
+
+test "marking a task done as its fix ships never makes a breach or uses a waiver" (seed: u64) {
+  world = each(World(seed), World.slow(seed)).with_releases(seed)
+  for turn, Ruling { release, verdict, .. } in gate.rulings(world.catalog(), world.hour(150)) {
+    :fix(id) = verdict else continue
+    var closed = copy world
+    for edit task in closed.records.tasks {
+      if task.id == id { task.done_at = release.shipped_at }
+    }
+
+    // On the hour, finishing the task may lift the freeze.
+    ruling = gate.rulings(closed.catalog(), release.shipped_at)[turn]
+    is_held =
+      ruling.standing == :frozen or model_is_stale(world, release.service, release.shipped_at)
+    expect ruling.verdict == if is_held { verdict } else { :clear }
   }
 }
 
