@@ -13,13 +13,14 @@
 7. A row with no requests never changes a standing, a figure or a thaw.
 8. No report is given from counts that begin while a required task was already open.
 9. `standing` names every incident that's still open, or that has an hour without data in its service's window.
-10. A held release is let through only as an emergency, for an open task of its team, or by a waiver in force.
+10. A held release is let through only as an emergency, for a task of its team that's open or is done at that very moment, or by a waiver in force.
 11. No waiver lets two recorded releases through.
 12. Each release is listed with the verdict that `gate` would have given just as it shipped. Nothing dated later changes it.
 13. Where the records are accepted, retiring a service changes no charge, and no answer for an earlier time.
 14. Retiring a service changes no other service's standing or figures.
 15. No finding moves one service's failures to another that was already retired when they happened.
 16. When a frozen service has no recent data or is retired, the gate says so.
+17. Marking a task done at the moment when its fix ships never turns that release into a breach, or makes it use a waiver.
 
 ## Other rules
 - Spending exactly the allowance meets the target, and doesn't freeze. Each threshold has to be passed, not just reached.
@@ -50,7 +51,7 @@
 - The printed allowance is rounded down and the share used is rounded up, to a tenth. Decisions use exact values. A thaw after the year 9999 is printed as that year's last moment, and an incident's start before the year 0 with a sign and six digits for its year.
 - In the CSV from `charges` and `releases`, a name that a spreadsheet would run as a formula gets a `'` in front.
 - A waiver's team has to be spelled just as a service spells it, and its reason can't be blank.
-- A release may name any recorded task. One that isn't open, or is another team's, just doesn't make it a fix.
+- A release may name any recorded task. One that isn't opened yet, was done earlier, or is another team's, just doesn't make it a fix.
 - Releases, tasks and waivers are timed to the microsecond, and anything finer is dropped. `shipped_at` is printed in UTC, with any fraction of a second.
 - A service's team and policy have no dates, so editing either judges past releases afresh. A new service is in caution until its first count, so its team's earlier releases are listed with that standing at best.
 - A service that freezes in the hour that ends at its `retired_at` stays too. The thaw of a service that stayed is its last line in `history`, and it's left out from that hour on.

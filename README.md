@@ -92,13 +92,14 @@ one, has no data in the `stale_after` hours that end then. Its verdict is the fi
 
 1. `clear`: it isn't held. Caution holds nothing.
 2. `emergency`: it's marked so, as a rollback or a security patch would be.
-3. `fix`: it names an open task, required or not, of any service of its team.
+3. `fix`: it names a task, required or not, of any service of its team, and ships from that task's
+   `opened_at` up to and including its `done_at`. So a deploy may close its own task.
 4. `waived`: its team has an unused waiver in force. It uses up the one that expires first, and then
    the lowest id as text.
 5. `blocked`.
 
-Here tasks and waivers go by the exact time. A task is open from `opened_at` until just before
-`done_at`, and a waiver is in force from `granted_at` until just before `expires_at`.
+Here tasks and waivers go by the exact time. A waiver is in force from `granted_at` until just before
+`expires_at`.
 
 `gate` stores nothing, so **a waiver is used up only once its release is recorded** in `releases`.
 Until then, `gate` offers the same waiver to the next release too.
@@ -221,8 +222,8 @@ is `:blocked` there.
   window and time is only tested.
 - Each release that has shipped is listed once, in its turn. Its standing is the one that a `Report`
   gives its team at that time, and its verdict is the one that [the rules](#releases) give after the
-  releases before it. So a held release is let through only as an emergency, for an open task of its
-  team or by a waiver in force. No waiver is listed for two releases, and no emergency is blocked.
+  releases before it. So a held release is let through only as an emergency, as a fix for a task of
+  its team or by a waiver in force. No waiver is listed for two releases, and no emergency is blocked.
 - The gate's verdict follows the same rules, after the releases that are listed by its time. Its
   holds are just the team's frozen services, each with its own thaw, and any missing data. It's
   `clear` exactly when there are none, and it fails just for an unknown service or task, or a retired

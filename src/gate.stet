@@ -290,7 +290,7 @@ fn Log.verdict(self, catalog: Catalog, proposal: Proposal, standing: Standing) -
   if proposal.emergency { return :emergency }
   if proposal.task is some(id) {
     task = catalog.tasks[id]
-    if task.is_open(proposal.at) and catalog.account(task.service).service.team == team {
+    if task.makes_fix(proposal.at) and catalog.account(task.service).service.team == team {
       return :fix(task.id)
     }
   }

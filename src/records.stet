@@ -117,6 +117,11 @@ pub fn Task.is_open(self, now: Moment) -> Bool {
   @opened_at <= now and now < (@done_at else return true)
 }
 
+// This includes `done_at`, since a deploy may close the task that it's for.
+pub fn Task.makes_fix(self, now: Moment) -> Bool {
+  @opened_at <= now and now <= (@done_at else return true)
+}
+
 pub fn Waiver.is_in_force(self, now: Moment) -> Bool { @granted_at <= now < @expires_at }
 
 // An unknown field is refused, since a misspelled threshold would silently take its default.
