@@ -61,3 +61,13 @@ sed '/"name": "s7"/!s/"policy"/"retired_at": "2027-01-01T00:00:00Z", &/' records
 "$PROGRAM" standing retired.json counts.csv --at 2027-01-01T00:00:00Z > standing
 cmp releases retired_releases
 [ "$(awk '/^shop / { printf "%s ", $2 }' standing)" = "s0 s7 " ]
+
+# A year on, s7 has frozen too, as its window emptied. The gate says why neither has thawed.
+"$PROGRAM" gate retired.json counts.csv --service s7 --emergency --at 2028-01-01T00:00:00Z > gate
+[ "$(cat gate)" = "emergency
+  s0 is frozen until 2028-01-01T22:00:00Z at the earliest.
+    It has no recent data, and can't thaw without counts.
+    It was frozen when it was retired, so it stays until it thaws.
+  s7 is frozen until 2028-01-01T22:00:00Z at the earliest.
+    It has no recent data, and can't thaw without counts.
+  s7 has no recent data." ]
