@@ -196,6 +196,8 @@ is `:blocked` there.
   No hour is counted twice.
 - The counts don't begin while a required task is already open, and no release shipped at or after its
   service's `retired_at`.
+- No finding blames a service for another's failures in an hour that starts at or after its
+  `retired_at`. So the ledger never charges those to its budget or its exemptions.
 - The ledger lists each count with failures once, when its hour has ended, with one payer. That's
   the service that the latest finding blames, or with no finding the one that had them, or a recorded
   exemption of that service for that hour. A budget never pays for an hour that it's exempt from. No
@@ -224,10 +226,11 @@ is `:blocked` there.
   gives its team at that time, and its verdict is the one that [the rules](#releases) give after the
   releases before it. So a held release is let through only as an emergency, as a fix for a task of
   its team or by a waiver in force. No waiver is listed for two releases, and no emergency is blocked.
+  A fix that ships just as its task is done is never a breach, and uses no waiver.
 - The gate's verdict follows the same rules, after the releases that are listed by its time. Its
-  holds are just the team's frozen services, each with its own thaw, and any missing data. It's
-  `clear` exactly when there are none, and it fails just for an unknown service or task, or a retired
-  service.
+  holds are just the team's frozen services, each with its own thaw, and any missing data. Each frozen
+  one says truly whether it has recent data, and whether it's retired. The verdict is `clear` exactly
+  when there are no holds, and the gate fails just for an unknown service or task, or a retired service.
 
 Each proof is about one set of records and counts, and not about what an earlier run said. A late count
 can free a waiver that was used. Backdating a `retired_at`, or editing a service's team or policy, can
@@ -245,7 +248,9 @@ the library's `Report.team` for a team with no service left would stop the progr
 - On the same random records: that each release's listed verdict is what the gate gives when all
   that's dated later is left out of the records and counts, and the order of the gate's holds.
 - On those records, with and without a `retired_at`: that retiring a service changes no charge, no
-  warning, no other service's standing or figures, and no answer for an earlier time.
+  warning, no other service's standing or figures, and no answer for an earlier time. Also that blame
+  for a retired service's earlier or own failures is accepted, and that a refusal names the right
+  incident and service.
 - By examples: which of several exemptions is charged, which incident a charge names, which steps
   the way out of a freeze lists, and the order of teams and services.
 - Also by examples: that consistent records are accepted and inconsistent ones refused, reading the
