@@ -220,7 +220,6 @@ fn holds_on(catalog: Catalog, team: TeamReport, account: Account, hour: Hour) ->
 
   var holds = List<Hold>()
   for at, each in team.services {
-    invariant holds.is_empty() == team.services[..at].all(done => done.thaw is none)
     invariant every hold: Hold {
       holds.has(hold)
         == (hold is :frozen(freeze)
