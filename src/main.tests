@@ -790,3 +790,186 @@ test "a release's own frozen service is told of its missing data in both ways" w
       """)
   })
 }
+
+test "a service that's retired while frozen keeps its way out and its warnings" with scenarios {
+  with_demo(() => {
+    lists = `
+      "incidents": [
+        {"id": "INC-1", "service": "old",
+          "from": "2027-01-01T01:00:00Z", "until": "2027-01-01T03:00:00Z", "findings": []},
+        {"id": "INC-2", "service": "fax", "from": "2027-01-01T01:00:00Z", "findings": []}
+      ],
+      "tasks": [
+        {"id": "T-2", "service": "old", "title": "Write the postmortem",
+          "opened_at": "2027-01-01T01:30:00Z", "incident": "INC-1"},
+        {"id": "T-1", "service": "old", "title": "Drain the queue",
+          "opened_at": "2027-01-01T02:30:00Z"},
+        {"id": "T-3", "service": "old", "title": "Tell the users",
+          "opened_at": "2027-01-01T02:00:00Z", "required": false}
+      ]
+      `
+    services = [service_json("web"), retired_json("old", 2), retired_json("fax", 1, "office")]
+    counts = steady("web", 0, 3, 1000)
+      + [count("old", 0, 1000, 0), count("old", 1, 900, 100), count("fax", 0, 1000, 0)]
+    write_inputs(services, counts, lists)
+    expect run_demo("standing", "2027-01-01T03:00:00Z") == """
+      Standings at 2027-01-01T03:00:00Z
+
+      team  service  standing  target  allowance  spent    used  hours with data
+      shop  old      frozen       99%       20.0    100  500.0%              2/3
+      shop  web      normal       99%       30.0      0    0.0%              3/3
+
+      Team shop: frozen until 2027-01-01T22:00:00Z at the earliest
+        old froze at 2027-01-01T02:00:00Z. It has to:
+          - bring its spending below 50% of its allowance
+          - have counts for 90% of its window's hours, from its first count on
+          - have a count for the latest hour
+          - finish T-2 (from INC-1): Write the postmortem
+          - finish T-1: Drain the queue
+          It could thaw at 2027-01-01T22:00:00Z, with no more failures and 1,000 good requests an hour.
+          It was frozen when it was retired, so it stays until it thaws.
+        old has no data for 1 hour of INC-1.
+      Teams with no service left:
+        fax has no data for 2 hours of INC-2.
+        fax has had INC-2 open since 2027-01-01T01:00:00Z.
+
+      """
+  })
+}
+
+test "the history of a service that's retired while frozen ends with its thaw" with scenarios {
+  with_demo(() => {
+    tasks = `
+      "tasks": [{"id": "T-1", "service": "web", "title": "Write the postmortem",
+        "opened_at": "2027-01-01T01:30:00Z", "done_at": "2027-01-01T05:15:00Z"}]
+      `
+    counts = [count("web", 0, 985, 15)]
+      + steady("web", 1, 7, 1000)
+      + [count("old", 0, 985, 15)]
+      + steady("old", 1, 5, 1000)
+      + [count("old", 5, 0, 500), count("old", 6, 1000, 0)]
+    write_inputs([service_json("web"), retired_json("old", 2)], counts, tasks)
+    expect run_demo("history", "2027-01-01T07:00:00Z") == """
+      time                  service  standing  allowance  spent    used  hours with data
+      2027-01-01T01:00:00Z  old      frozen         10.0     15  150.0%              1/1
+      2027-01-01T01:00:00Z  web      frozen         10.0     15  150.0%              1/1
+      2027-01-01T04:00:00Z  old      normal         40.0     15   37.5%              4/4
+      2027-01-01T06:00:00Z  web      normal         60.0     15   25.0%              6/6
+
+      """
+  })
+}
+
+test "the exemption that's charged is the first granted to the service at fault" with scenarios {
+  with_demo(() => {
+    lists = `
+      "incidents": [{"id": "INC-1", "service": "web",
+        "from": "2027-01-01T01:00:00Z", "until": "2027-01-01T03:00:00Z",
+        "findings": [{"at_fault": "db", "found_at": "2027-01-01T03:00:00Z"}]}],
+      "exemptions": [
+        {"id": "EX-1", "service": "web", "reason": "Planned move",
+          "from": "2027-01-01T00:00:00Z", "until": "2027-01-01T03:00:00Z",
+          "granted_at": "2027-01-01T02:00:00Z"},
+        {"id": "EX-2", "service": "web", "reason": "Planned move",
+          "from": "2027-01-01T00:00:00Z", "until": "2027-01-01T01:00:00Z",
+          "granted_at": "2027-01-01T01:00:00Z"},
+        {"id": "EX-3", "service": "db", "reason": "Planned move",
+          "from": "2027-01-01T02:00:00Z", "until": "2027-01-01T03:00:00Z",
+          "granted_at": "2027-01-01T00:00:00Z"},
+        {"id": "EX-4", "service": "web", "reason": "Planned move",
+          "from": "2027-01-01T03:00:00Z", "until": "2027-01-01T04:00:00Z",
+          "granted_at": "2027-01-01T04:15:00Z"}
+      ]
+      `
+    counts = List.filled_by(4, at => count("web", at, 995 - at, 5 + at)) + steady("db", 0, 4, 1000)
+    write_inputs([service_json("web"), service_json("db", "platform")], counts, lists)
+    expect run_demo("charges", "2027-01-01T04:30:00Z") == """
+      service,hour,failed,budget,exemption,incident
+      web,2027-01-01T00:00:00Z,5,,EX-2,
+      web,2027-01-01T01:00:00Z,6,db,,INC-1
+      web,2027-01-01T02:00:00Z,7,,EX-3,INC-1
+      web,2027-01-01T03:00:00Z,8,web,,
+
+      """
+  })
+}
+
+test "a later finding may give a retired service back its own failures" with scenarios {
+  with_demo(() => {
+    incidents = `
+      "incidents": [{"id": "INC-1", "service": "old",
+        "from": "2027-01-01T01:00:00Z", "until": "2027-01-01T02:00:00Z",
+        "findings": [{"at_fault": "web", "found_at": "2027-01-01T02:00:00Z"},
+          {"at_fault": "old", "found_at": "2027-01-01T03:00:00Z"}]}]
+      `
+    counts = steady("web", 0, 3, 1000) + [count("old", 0, 1000, 0), count("old", 1, 0, 7)]
+    write_inputs([service_json("web"), retired_json("old", 1)], counts, incidents)
+    expect run_demo("charges", "2027-01-01T03:00:00Z") == """
+      service,hour,failed,budget,exemption,incident
+      old,2027-01-01T01:00:00Z,7,old,,INC-1
+
+      """
+  })
+}
+
+test "releases take their turns to the microsecond, in any time zone" with scenarios {
+  with_demo(() => {
+    lists = `
+      "tasks": [{"id": "T-1", "service": "web", "title": "Mend it",
+        "opened_at": "2027-01-01T01:00:00Z", "done_at": "2027-01-01T01:30:00Z"}],
+      "waivers": [{"id": "W-1", "team": "shop", "reason": "Agreed launch",
+        "granted_at": "2027-01-01T01:00:00Z", "expires_at": "2027-01-01T09:00:00Z"}],
+      "releases": [
+        {"id": "R-1", "service": "web", "shipped_at": "2027-01-01T01:30:00.5Z", "task": "T-1"},
+        {"id": "R-2", "service": "web", "shipped_at": "2027-01-01T01:30:00.000001Z", "task": "T-1"},
+        {"id": "R-3", "service": "web", "shipped_at": "2027-01-01T07:00:00+05:30", "task": "T-1"}
+      ]
+      `
+    counts = [count("web", 0, 900, 100), count("web", 1, 1000, 0)]
+    write_inputs([service_json("web")], counts, lists)
+    expect run_demo("releases", "2027-01-01T02:00:00Z") == """
+      release,service,shipped_at,standing,verdict,by
+      R-3,web,2027-01-01T01:30:00Z,frozen,fix,T-1
+      R-2,web,2027-01-01T01:30:00.000001Z,frozen,waived,W-1
+      R-1,web,2027-01-01T01:30:00.500Z,frozen,breach,
+
+      """
+  })
+}
+
+test "findings that conflict are refused, even before they're made" with scenarios {
+  with_demo(() => {
+    incidents = `
+      "incidents": [
+        {"id": "INC-1", "service": "web",
+          "from": "2027-01-01T00:00:00Z", "until": "2027-01-01T02:00:00Z",
+          "findings": [{"at_fault": "db", "found_at": "2027-01-01T05:00:00Z"}]},
+        {"id": "INC-2", "service": "web",
+          "from": "2027-01-01T01:00:00Z", "until": "2027-01-01T03:00:00Z",
+          "findings": [{"at_fault": "web", "found_at": "2027-01-01T05:00:00Z"}]}
+      ]
+      `
+    services = [service_json("web"), service_json("db", "platform")]
+    write_inputs(services, [count("web", 0, 1000, 0)], incidents)
+    expect run_command("history records.json counts.csv --at 2027-01-01T01:00:00Z") == refusal(
+      1,
+      "findings of INC-1 and INC-2 blame different services for one hour, at the same time",
+    )
+  })
+}
+
+test "a capital letter can't split a team in two" with scenarios {
+  with_demo(() => {
+    write_inputs([service_json("web"), service_json("api", "Shop")], [count("web", 0, 1000, 0)])
+    expect run_command("standing records.json counts.csv --at 2027-01-01T01:00:00Z")
+      == refusal(1, "services web and api spell one team's name in different ways")
+  })
+}
+
+test "an unknown task is a wrong option, even for an emergency with no tasks" with scenarios {
+  with_demo(() => {
+    write_inputs([service_json("web"), service_json("db", "platform")], [count("web", 0, 1000, 0)])
+    expect ask_gate("--service web --task T-9 --emergency --at 2027-01-01T01:00:00Z")
+      == refusal(2, "task T-9 isn't in the records")
+  })
+}
