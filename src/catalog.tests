@@ -206,3 +206,95 @@ test "a problem says what to mend" {
   expect Problem.conflicting_findings("I", "J").message()
     == "findings of I and J blame different services for one hour, at the same time"
 }
+
+// In the order in which they're refused.
+const faults: List<Problem> = [
+  :duplicate(:service, "web"),
+  :duplicate(:incident, "I"),
+  :duplicate(:exemption, "E"),
+  :duplicate(:task, "T"),
+  :two_team_spellings("web", "odd"),
+  :out_of_order(:incident, "J"),
+  :unknown(:service, "at fault"),
+  :unknown(:service, "of incident"),
+  :out_of_order(:exemption, "F"),
+  :unknown(:service, "of exemption"),
+  :out_of_order(:task, "U"),
+  :unknown(:incident, "of task"),
+  :unknown(:service, "of task"),
+  :unknown(:service, "of count"),
+  :duplicate_count("db", hour(5)),
+  :conflicting_findings("K", "K"),
+  :duplicate_count("web", hour(5)),
+  :task_before_counts("V", hour(5)),
+  :blamed_when_retired("L", "old"),
+  :duplicate(:release, "R"),
+  :release_when_retired("S", "old"),
+  :unknown(:task, "of release"),
+  :duplicate(:waiver, "W"),
+  :unknown(:team, "of waiver"),
+  :out_of_order(:waiver, "X"),
+]
+
+// Input that has just the faults at these positions. Where they can, they share a record.
+fn catalog_with_faults(positions: [Int]) -> Catalog {
+  var records = Records {
+    services: [service("web"), service("db"), retired("old", 5)],
+    incidents: [incident("J", "web", 0, 1, []), incident("I", "web", 0, 1, [])],
+    exemptions: [exemption("F", "web", 0, 1, 0), exemption("E", "web", 0, 1, 0)],
+    tasks: [task("U", "web", 6), task("T", "web", 6)],
+    releases: [release("S", "web", 6), release("R", "web", 6)],
+    waivers: [waiver("X", "shop", 0, 1), waiver("W", "shop", 0, 1)],
+  }
+
+  var counts: List<Count> = [count("web", 5, 1, 1), count("db", 5, 1, 1)]
+  for position, fault in faults {
+    if not positions.has(position) { continue }
+    match fault {
+      :duplicate(:service, name) => records.services.push(service(name))
+      :duplicate(:incident, id) => records.incidents.push(incident(id, "web", 0, 1, []))
+      :duplicate(:exemption, id) => records.exemptions.push(exemption(id, "web", 0, 1, 0))
+      :duplicate(:task, id) => records.tasks.push(task(id, "web", 6))
+      :duplicate(:release, id) => records.releases.push(release(id, "web", 6))
+      :duplicate(:waiver, id) => records.waivers.push(waiver(id, "shop", 0, 1))
+      :two_team_spellings(_, name) => records.services.push(service(name, "Shop"))
+      :out_of_order(:incident, _) => records.incidents[0].until = hour(0)
+      :out_of_order(:exemption, _) => records.exemptions[0].until = hour(0)
+      :out_of_order(:task, _) => records.tasks[0].done_at = hour(5)
+      :out_of_order(:waiver, _) => records.waivers[0].expires_at = hour(0)
+      :unknown(:service, "at fault") =>
+        records.incidents[0].findings.push(Finding { at_fault: "at fault", found_at: hour(1) })
+      :unknown(:service, "of incident") => records.incidents[0].service = "of incident"
+      :unknown(:service, "of exemption") => records.exemptions[0].service = "of exemption"
+      :unknown(:service, "of task") => records.tasks[0].service = "of task"
+      :unknown(:service, name) => counts.push(count(name, 5, 0, 0))
+      :unknown(:incident, id) => records.tasks[0].incident = id
+      :unknown(:task, id) => records.releases[0].task = id
+      :unknown(:team, name) => records.waivers[0].team = name
+      :duplicate_count(name, _) => counts.push(count(name, 5, 0, 0))
+      :conflicting_findings(id, _) =>
+        records.incidents.push(incident(id, "db", 0, 1, [("web", 2), ("db", 2)]))
+      :task_before_counts(id, _) => records.tasks.push(task(id, "web", 0))
+      :blamed_when_retired(id, name) =>
+        records.incidents.push(incident(id, "db", 5, 6, [(name, 6)]))
+      :release_when_retired(_, name) => records.releases[0].service = name
+      else => panic("it isn't one of the faults")
+    }
+  }
+
+  Catalog(records, counts)
+}
+
+test "of any two faults, the one that comes first in the list is refused" {
+  expect catalog_with_faults([]) succeeds
+  for first in 0..faults.size {
+    for second in first..faults.size {
+      _ = catalog_with_faults([first, second]) catch problem {
+        expect problem == faults[first]
+        continue
+      }
+
+      panic("faults {first} and {second} were accepted")
+    }
+  }
+}
