@@ -3,12 +3,12 @@ part proofs/catalog
 
 import unicode
 import ./records {
-  Count, Exemption, Finding, Hour, Incident, Name, Records, Release, Service, Task, Waiver,
+  Count, Exemption, Finding, Hour, Incident, Name, Period, Records, Release, Service, Task, Waiver,
   format_time,
 }
 
 // A finding, together with the incident that it's about.
-pub data Blame { incident: Name, from: Hour, until: Hour?, at_fault: Name, found_at: Moment }
+pub data Blame { incident: Name, period: Period, at_fault: Name, found_at: Moment }
 
 // All that's recorded about one service. The incidents are in order of id, and each other list in
 // order of time and then of id, so the order of the input can't affect a result.
@@ -64,8 +64,8 @@ pub spec fn Account.blames_retired(self, accounts: Map<Text, Account>) -> Bool {
       and accounts.get(blame.at_fault) is some(blamed)
       and any count in @counts {
         count.bad > 0
-          and blame.from <= count.hour
-          and not (blame.until is some(end) and end <= count.hour)
+          and blame.period.from <= count.hour
+          and not (blame.period.until is some(end) and end <= count.hour)
           and blamed.service.is_retired(count.hour)
       }
   }
@@ -112,8 +112,7 @@ pub spec fn blames_on(incident: Incident, name: Str) -> [Blame] {
   if service != name { return [] }
   findings.map(each => Blame {
     incident: id,
-    from,
-    until,
+    period: Period { from, until },
     at_fault: each.at_fault,
     found_at: each.found_at,
   })
@@ -412,7 +411,7 @@ fn Draft.add_incident(edit self, incident: Incident) {
   for at, Finding { at_fault, found_at } in findings {
     invariant account.blames == earlier + blames_on(incident, service)[..at]
 
-    account.blames.push(Blame { incident: id, from, until, at_fault, found_at })
+    account.blames.push(Blame { incident: id, period: incident.period(), at_fault, found_at })
   }
 }
 
@@ -484,8 +483,7 @@ fn Account.check_blames(self) {
   for same_time in @blames.chunks_by(blame => blame.found_at) {
     for at, first in same_time {
       for second in same_time[at + 1..] {
-        overlaps = first.covers(second.from) or second.covers(first.from)
-        if overlaps and first.at_fault != second.at_fault {
+        if first.period.overlaps(second.period) and first.at_fault != second.at_fault {
           fail Problem.conflicting_findings(first.incident, second.incident)
         }
       }
@@ -502,14 +500,10 @@ fn Account.check_blamed_services(self, accounts: Map<Text, Account>) {
   for blame in @blames {
     if blame.at_fault == @service.name { continue }
     retired_at = accounts[blame.at_fault].service.retired_at else continue
-    start = max(blame.from, retired_at)
+    start = max(blame.period.from, retired_at)
     first = failed_hours.get(failed_hours.partition_point(hour => hour < start)) else continue
-    if blame.covers(first) {
+    if blame.period.covers(first) {
       fail Problem.blamed_when_retired(blame.incident, blame.at_fault)
     }
   }
-}
-
-pub fn Blame.covers(self, hour: Moment) -> Bool {
-  @from <= hour and hour < (@until else return true)
 }

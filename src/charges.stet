@@ -82,8 +82,8 @@ pub spec fn spares_retired(catalog: Catalog, count: Count, now: Moment) -> Bool 
 
 pub spec fn is_found(blame: Blame, count: Count, now: Moment) -> Bool {
   blame.found_at <= now
-    and blame.from <= count.hour
-    and not (blame.until is some(end) and end <= count.hour)
+    and blame.period.from <= count.hour
+    and not (blame.period.until is some(end) and end <= count.hour)
 }
 
 pub spec fn is_excused(exemption: Exemption, count: Count, now: Moment) -> Bool {
@@ -138,7 +138,7 @@ fn charge_for(catalog: Catalog, count: Count, now: Moment) -> Charge {
   }
 
   blame = catalog.account(count.service).blames
-    .last_where(each => each.found_at <= now and each.covers(count.hour))
+    .last_where(each => each.found_at <= now and each.period.covers(count.hour))
   at_fault = blame?.at_fault else count.service
   exemption = catalog.account(at_fault).exemptions
     .first_where(each => each.granted_at <= now and each.covers(count.hour))
@@ -248,7 +248,7 @@ fn decision_times(catalog: Catalog, count: Count) -> List<Moment> {
     invariant times.has(counted_at) and has_grants(times, account, count)
     invariant every each in account.blames[..index] { has_finding(catalog, times, each, count) }
 
-    if not blame.covers(count.hour) { continue }
+    if not blame.period.covers(count.hour) { continue }
     times.push(blame.found_at)
     add_grant_times(edit times, catalog.account(blame.at_fault), count.hour)
   }

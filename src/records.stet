@@ -40,6 +40,9 @@ pub data Incident {
   findings: List<Finding> = [],
 }
 
+// An incident's hours.
+pub data Period { from: Hour, until: Hour? }
+
 // A decision on whose fault an incident was.
 pub data Finding { at_fault: Name, found_at: Time }
 
@@ -101,9 +104,13 @@ pub fn Service.is_retired(self, now: Moment) -> Bool {
   now >= (@retired_at else return false)
 }
 
-pub fn Incident.covers(self, hour: Moment) -> Bool {
+pub fn Incident.period(self) -> Period { Period { from: @from, until: @until } }
+
+pub fn Period.covers(self, hour: Moment) -> Bool {
   @from <= hour and hour < (@until else return true)
 }
+
+pub fn Period.overlaps(self, other: Period) -> Bool { @covers(other.from) or other.covers(@from) }
 
 pub fn Exemption.covers(self, hour: Moment) -> Bool { @from <= hour < @until }
 

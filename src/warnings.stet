@@ -60,7 +60,7 @@ pub fn for_account(account: Account, at: Hour) -> List<Warning> {
     .map(incident => Warning {
       incident: incident.id,
       hours_without_data: hours_without_data(incident, account, at),
-      open_since: if incident.covers(at) { incident.from } else { none },
+      open_since: if incident.period().covers(at) { incident.from } else { none },
     })
     .filter(warning => warning.hours_without_data > 0 or warning.open_since is not none)
 }
