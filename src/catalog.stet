@@ -31,9 +31,7 @@ pub type Catalog {
   claim every name, account in @accounts { account.service.name == name and account.is_in_order() }
 
   // The replay takes each count for an hour with data.
-  claim every _, account in @accounts {
-    every count in account.counts { count.good > 0 or count.bad > 0 }
-  }
+  claim every _, account in @accounts { account.all_counts_have_data() }
 
   claim every name, account in @accounts {
     every count in account.counts { count.service == name }
@@ -55,6 +53,10 @@ pub spec fn Account.is_in_order(self) -> Bool {
     and every j in 0..@blames.size {
       every i in 0..j { @blames[i].found_at <= @blames[j].found_at }
     }
+}
+
+pub spec fn Account.all_counts_have_data(self) -> Bool {
+  every count in @counts { count.good > 0 or count.bad > 0 }
 }
 
 // Whether a finding blames another service for failures in an hour that began once it was retired.
@@ -261,9 +263,7 @@ pub fn Catalog.new(records: Records, take counts: List<Count>) -> Catalog {
   for _, edit account in draft.accounts { account.put_in_order() }
 
   // This step saves the proof a long search too.
-  prove every _, account in draft.accounts {
-    every count in account.counts { count.good > 0 or count.bad > 0 }
-  }
+  prove every _, account in draft.accounts { account.all_counts_have_data() }
 
   if start is some(hour) { check_start(hour, tasks) }
   for _, account in draft.accounts { account.check_blamed_services(draft.accounts) }
@@ -437,10 +437,7 @@ fn Draft.add_task(edit self, task: Task, incident_ids: Set<Name>) {
 fn Account.put_in_order(edit self) {
   claim if succeeds { @is_in_order() }
   claim @service == old @service
-  claim if succeeds {
-    every count in @counts { count.good > 0 or count.bad > 0 }
-  }
-
+  claim if succeeds { @all_counts_have_data() }
   claim every count in @counts { (old @counts).has(count) }
   claim is_permutation(with_data(@counts), with_data(old @counts))
   claim is_permutation(@incidents, old @incidents) and is_permutation(@blames, old @blames)

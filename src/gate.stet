@@ -212,8 +212,7 @@ pub fn decide(catalog: Catalog, proposal: Proposal) -> Decision {
 }
 
 fn holds_on(catalog: Catalog, team: TeamReport, account: Account, hour: Hour) -> List<Hold> {
-  proved require account.is_in_order()
-    and every count in account.counts { count.good > 0 or count.bad > 0 }
+  proved require account.is_in_order() and account.all_counts_have_data()
   claim are_holds(result, catalog, team, account, hour)
   claim result.is_empty()
     == (team.services.all(each => each.thaw is none) and not is_stale(account, hour))
@@ -300,8 +299,7 @@ fn Log.verdict(self, catalog: Catalog, proposal: Proposal, standing: Standing) -
 }
 
 fn has_recent_data(account: Account, hour: Hour) -> Bool {
-  proved require account.is_in_order()
-    and every count in account.counts { count.good > 0 or count.bad > 0 }
+  proved require account.is_in_order() and account.all_counts_have_data()
   claim result == not is_stale(account, hour)
 
   ended = account.counts[..account.counts.partition_point(count => count.hour < hour)]
