@@ -2,23 +2,14 @@
 part proofs/catalog
 
 import unicode
-import ./records {
-  Count, Exemption, Finding, Hour, Incident, Name, Period, Records, Release, Service, Task, Waiver,
-  format_time,
+import ./account { Account, Blame }
+import ./catalog_spec {
+  are_by_expiry, are_in_turn, blames_on, blames_retired, has_one_spelling_per_team, has_service,
+  is_complete, predates_counts, with_data,
 }
-
-// A finding, together with the incident that it's about.
-pub data Blame { incident: Name, period: Period, at_fault: Name, found_at: Moment }
-
-// All that's recorded about one service. The incidents are in order of id, and each other list in
-// order of time and then of id, so the order of the input can't affect a result.
-pub data Account {
-  service: Service,
-  counts: List<Count> = [],  // a catalog keeps only those with data
-  incidents: List<Incident> = [],
-  blames: List<Blame> = [],
-  exemptions: List<Exemption> = [],
-  tasks: List<Task> = [],
+import ./problem { Kind, Problem }
+import ./records {
+  Count, Exemption, Finding, Incident, Name, Records, Release, Service, Task, Waiver,
 }
 
 // Every service that a record names has an account here.
@@ -37,141 +28,13 @@ pub type Catalog {
     every count in account.counts { count.service == name }
   }
 
-  claim every _, account in @accounts { not account.blames_retired(@accounts) }
+  claim every _, account in @accounts { not blames_retired(account, @accounts) }
   claim every id, task in @tasks { task.id == id }
   claim are_in_turn(@releases) and are_by_expiry(@waivers)
   claim @waivers.all_distinct(waiver => waiver.id)
 
 // The accounts, before they've been sorted and checked.
 type Draft { accounts: Map<Text, Account> }
-
-// No hour is counted twice, and the last finding is the latest.
-pub spec fn Account.is_in_order(self) -> Bool {
-  every j in 0..@counts.size {
-    every i in 0..j { @counts[i].hour < @counts[j].hour }
-  }
-    and every j in 0..@blames.size {
-      every i in 0..j { @blames[i].found_at <= @blames[j].found_at }
-    }
-}
-
-pub spec fn Account.all_counts_have_data(self) -> Bool {
-  every count in @counts { count.good > 0 or count.bad > 0 }
-}
-
-// Whether a finding blames another service for failures in an hour that began once it was retired.
-pub spec fn Account.blames_retired(self, accounts: Map<Text, Account>) -> Bool {
-  any blame in @blames {
-    blame.at_fault != @service.name
-      and accounts.get(blame.at_fault) is some(blamed)
-      and any count in @counts {
-        count.bad > 0
-          and blame.period.from <= count.hour
-          and not (blame.period.until is some(end) and end <= count.hour)
-          and blamed.service.is_retired(count.hour)
-      }
-  }
-}
-
-pub spec fn are_in_turn(releases: [Release]) -> Bool {
-  every j in 0..releases.size {
-    every i in 0..j { is_before(releases[i], releases[j]) }
-  }
-}
-
-pub spec fn is_before(first: Release, second: Release) -> Bool {
-  first.shipped_at < second.shipped_at
-    or (first.shipped_at == second.shipped_at and first.id < second.id)
-}
-
-pub spec fn are_by_expiry(waivers: [Waiver]) -> Bool {
-  every j in 0..waivers.size {
-    every i in 0..j { expires_first(waivers[i], waivers[j]) }
-  }
-}
-
-pub spec fn expires_first(first: Waiver, second: Waiver) -> Bool {
-  first.expires_at < second.expires_at
-    or (first.expires_at == second.expires_at and first.id <= second.id)
-}
-
-// Whether it has all the records and counts that name its service, and no others, apart from rows
-// with no requests.
-pub spec fn Account.is_complete(self, records: Records, counts: [Count]) -> Bool {
-  opaque
-  name = @service.name
-  is_permutation(@incidents, records.incidents.filter(each => each.service == name))
-    and is_permutation(@blames, records.incidents.flat_map(each => blames_on(each, name)))
-    and is_permutation(@exemptions, records.exemptions.filter(each => each.service == name))
-    and is_permutation(@tasks, records.tasks.filter(each => each.service == name))
-    and is_permutation(with_data(@counts), with_data(counts.filter(each => each.service == name)))
-}
-
-pub spec fn with_data(counts: [Count]) -> [Count] { counts.filter(count => count.has_data()) }
-
-pub spec fn blames_on(incident: Incident, name: Str) -> [Blame] {
-  Incident { id, service, from, until, findings } = incident
-  if service != name { return [] }
-  findings.map(each => Blame {
-    incident: id,
-    period: Period { from, until },
-    at_fault: each.at_fault,
-    found_at: each.found_at,
-  })
-}
-
-pub spec fn has_service(records: Records, name: Str) -> Bool {
-  records.services.any(service => service.name == name)
-}
-
-pub spec fn has_one_spelling_per_team(services: [Service]) -> Bool {
-  every a in services {
-    every b in services {
-      a.team == b.team or unicode.name_key(a.team) != unicode.name_key(b.team)
-    }
-  }
-}
-
-// Whether a required task was already open at the start of the earliest hour with data.
-pub spec fn predates_counts(task: Task, counts: [Count]) -> Bool {
-  task.required and any first in counts {
-    first.has_data()
-      and every other in counts { not other.has_data() or first.hour <= other.hour }
-      and task.opened_at < first.hour
-      and not (task.done_at is some(done) and done <= first.hour)
-  }
-}
-
-pub type Kind = service | incident | exemption | task | release | waiver | team
-
-pub type Problem =
-  | duplicate(Kind, Text)
-  | unknown(Kind, Text)
-  | duplicate_count(Text, Moment)
-  | out_of_order(Kind, Text)
-  | conflicting_findings(Text, Text)
-  | two_team_spellings(Text, Text)
-  | task_before_counts(Text, Moment)
-  | release_when_retired(Text, Text)
-  | blamed_when_retired(Text, Text)
-
-pub fn Problem.message(self) -> Text {
-  match self {
-    :duplicate(kind, id) => "{kind.name} {id} is recorded twice"
-    :unknown(kind, id) => "{kind.name} {id} is named, but isn't in the records"
-    :duplicate_count(name, hour) => "{name} has two counts for {format_time(hour)}"
-    :out_of_order(kind, id) => "the times of {kind.name} {id} are out of order"
-    :conflicting_findings(first, second) =>
-      "findings of {first} and {second} blame different services for one hour, at the same time"
-    :two_team_spellings(first, second) =>
-      "services {first} and {second} spell one team's name in different ways"
-    :task_before_counts(id, start) =>
-      "the counts begin at {format_time(start)}, when required task {id} was already open"
-    :release_when_retired(id, name) => "release {id} shipped when {name} was already retired"
-    :blamed_when_retired(id, name) =>
-      "incident {id} blames {name} for failures when it was already retired"
-  }
-}
 
 pub fn Catalog.new(records: Records, take counts: List<Count>) -> Catalog {
   // Nothing is lost, repeated or given to another service.
@@ -181,7 +44,7 @@ pub fn Catalog.new(records: Records, take counts: List<Count>) -> Catalog {
 
   claim if succeeds {
     every _, account in result.accounts {
-      records.services.has(account.service) and account.is_complete(records, old counts)
+      records.services.has(account.service) and is_complete(account, records, old counts)
     }
   }
 
@@ -260,13 +123,13 @@ pub fn Catalog.new(records: Records, take counts: List<Count>) -> Catalog {
 
   // Without this step, the proof takes a long search.
   proof filed_is_complete(draft.accounts, records, old counts)
-  for _, edit account in draft.accounts { account.put_in_order() }
+  for _, edit account in draft.accounts { put_in_order(edit account) }
 
   // This step saves the proof a long search too.
   prove every _, account in draft.accounts { account.all_counts_have_data() }
 
   if start is some(hour) { check_start(hour, tasks) }
-  for _, account in draft.accounts { account.check_blamed_services(draft.accounts) }
+  for _, account in draft.accounts { check_blamed_services(account, draft.accounts) }
 
   tasks_by_id = Map.of(tasks, task => (task.id, task))
   Catalog {
@@ -434,50 +297,53 @@ fn Draft.add_task(edit self, task: Task, incident_ids: Set<Name>) {
   account.tasks.push(task)
 }
 
-fn Account.put_in_order(edit self) {
-  claim if succeeds { @is_in_order() }
-  claim @service == old @service
-  claim if succeeds { @all_counts_have_data() }
-  claim every count in @counts { (old @counts).has(count) }
-  claim is_permutation(with_data(@counts), with_data(old @counts))
-  claim is_permutation(@incidents, old @incidents) and is_permutation(@blames, old @blames)
-  claim is_permutation(@exemptions, old @exemptions) and is_permutation(@tasks, old @tasks)
+fn put_in_order(edit account: Account) {
+  claim if succeeds { account.is_in_order() }
+  claim account.service == old account.service
+  claim if succeeds { account.all_counts_have_data() }
+  claim every count in account.counts { (old account.counts).has(count) }
+  claim is_permutation(with_data(account.counts), with_data(old account.counts))
+  claim is_permutation(account.incidents, old account.incidents)
+    and is_permutation(account.blames, old account.blames)
+  claim is_permutation(account.exemptions, old account.exemptions)
+    and is_permutation(account.tasks, old account.tasks)
 
   // This follows from the claims above, but saves Catalog.new a long search.
   claim every records: Records {
     every counts: List<Count> {
-      if (old self).is_complete(records, counts) { @is_complete(records, counts) }
+      if is_complete(old account, records, counts) { is_complete(account, records, counts) }
     }
   }
 
-  @counts.sort_by(count => count.hour)
-  @incidents.sort_by(incident => incident.id[..])
-  @blames.sort_by(blame => (blame.found_at, blame.incident[..]))
-  @exemptions.sort_by(exemption => (exemption.granted_at, exemption.id[..]))
-  @tasks.sort_by(task => (task.opened_at, task.id[..]))
-  @check_counts()
-  @check_blames()
+  account.counts.sort_by(count => count.hour)
+  account.incidents.sort_by(incident => incident.id[..])
+  account.blames.sort_by(blame => (blame.found_at, blame.incident[..]))
+  account.exemptions.sort_by(exemption => (exemption.granted_at, exemption.id[..]))
+  account.tasks.sort_by(task => (task.opened_at, task.id[..]))
+  check_counts(account)
+  check_blames(account)
 
   // This comes last, since a row with no requests can still repeat an hour.
-  @counts.retain(count => count.has_data())
+  account.counts.retain(count => count.has_data())
 }
 
 // A second count for an hour might be a repeat or a correction, and adding it could charge the same
 // requests twice.
-fn Account.check_counts(self) {
-  claim succeeds == every at in 1..@counts.size { @counts[at - 1].hour != @counts[at].hour }
+fn check_counts(account: Account) {
+  claim succeeds
+    == every at in 1..account.counts.size { account.counts[at - 1].hour != account.counts[at].hour }
 
-  for at in 1..@counts.size {
-    count = @counts[at]
-    if count.hour == @counts[at - 1].hour {
+  for at in 1..account.counts.size {
+    count = account.counts[at]
+    if count.hour == account.counts[at - 1].hour {
       fail Problem.duplicate_count(count.service, count.hour)
     }
   }
 }
 
 // The latest finding decides who pays, so two that are made at the same time have to agree.
-fn Account.check_blames(self) {
-  for same_time in @blames.chunks_by(blame => blame.found_at) {
+fn check_blames(account: Account) {
+  for same_time in account.blames.chunks_by(blame => blame.found_at) {
     for at, first in same_time {
       for second in same_time[at + 1..] {
         if first.period.overlaps(second.period) and first.at_fault != second.at_fault {
@@ -489,13 +355,13 @@ fn Account.check_blames(self) {
 }
 
 // A service can't cause failures once it's retired, and blaming it could lift a freeze at no cost.
-fn Account.check_blamed_services(self, accounts: Map<Text, Account>) {
-  proved require @is_in_order()
-  claim fails == @blames_retired(accounts)
+fn check_blamed_services(account: Account, accounts: Map<Text, Account>) {
+  proved require account.is_in_order()
+  claim fails == blames_retired(account, accounts)
 
-  failed_hours = @counts.filter_map(count => if count.bad > 0 { count.hour } else { none })
-  for blame in @blames {
-    if blame.at_fault == @service.name { continue }
+  failed_hours = account.counts.filter_map(count => if count.bad > 0 { count.hour } else { none })
+  for blame in account.blames {
+    if blame.at_fault == account.service.name { continue }
     retired_at = accounts[blame.at_fault].service.retired_at else continue
     start = max(blame.period.from, retired_at)
     first = failed_hours.get(failed_hours.partition_point(hour => hour < start)) else continue

@@ -198,15 +198,6 @@ test "releases are filed by time and waivers by expiry, and then by id as text" 
   expect with_waivers(each(waivers, waivers.reversed())).waivers == waivers
 }
 
-test "a problem says what to mend" {
-  expect Problem.duplicate_count("web", hour(5)).message()
-    == "web has two counts for 2027-01-01T05:00:00Z"
-  expect Problem.duplicate(:task, "T").message() == "task T is recorded twice"
-  expect Problem.out_of_order(:task, "T").message() == "the times of task T are out of order"
-  expect Problem.conflicting_findings("I", "J").message()
-    == "findings of I and J blame different services for one hour, at the same time"
-}
-
 // In the order in which they're refused.
 const faults: List<Problem> = [
   :duplicate(:service, "web"),

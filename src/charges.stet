@@ -1,7 +1,8 @@
 // Who pays for each failed request.
 part proofs/charges
 
-import ./catalog { Account, Blame, Catalog }
+import ./account { Account, Blame }
+import ./catalog { Catalog }
 import ./records { Count, Exemption, Hour, Name, Span }
 
 pub type Payer = budget(Name) | exemption(Name)

@@ -2,7 +2,10 @@
 // time, so that a repair needn't wait.
 part proofs/gate
 
-import ./catalog { Account, Catalog, Kind, are_by_expiry, expires_first }
+import ./account { Account }
+import ./catalog { Catalog }
+import ./catalog_spec { are_by_expiry, expires_first }
+import ./problem { Kind }
 import ./records { Hour, Name, Release, Time, Waiver }
 import ./report { Report, ServiceReport, TeamReport, stood }
 import ./standing { Standing }

@@ -1,8 +1,8 @@
 // Replays one service hour by hour. Each hour is judged when it ends, on what was known then.
 part proofs/replay, proofs/history
 
+import ./account { Account }
 import ./budget { Policy, Tally, Usage }
-import ./catalog { Account }
 import ./charges { Posting, are_in_order, posted }
 import ./records { Count, Hour, Span, Task }
 import ./standing { Standing }

@@ -1,8 +1,9 @@
 // The library's main call, which gives every team's standing at one time.
 part proofs/report
 
+import ./account { Account }
 import ./budget { Usage }
-import ./catalog { Account, Catalog }
+import ./catalog { Catalog }
 import ./charges { Posting, are_in_order, owed, posted }
 import ./records { Hour, Name, Service, Span, Time }
 import ./replay {

@@ -1,7 +1,7 @@
 // What a team should know of its incidents, though it changes no standing and no charge.
 part proofs/warnings
 
-import ./catalog { Account }
+import ./account { Account }
 import ./records { Count, Hour, Incident, Name }
 
 // An incident that has hours without data, or is still open, or both.

@@ -27,5 +27,5 @@ proof fn filed_is_complete(accounts: Map<Text, Account>, records: Records, count
   require is_filed(
     accounts, records.services, records.incidents, records.exemptions, records.tasks, counts,
   )
-  claim every _, account in accounts { account.is_complete(records, counts) }
+  claim every _, account in accounts { is_complete(account, records, counts) }
 }
