@@ -1,4 +1,6 @@
 import ./helpers { count, exemption, hour, incident, release, retired, service, task, waiver }
+import ./problem { Problem }
+import ./records { Exemption, Finding, Incident, Service }
 
 fn web_and_db() -> Records { Records { services: [service("web"), service("db")] } }
 

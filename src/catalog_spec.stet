@@ -43,14 +43,24 @@ pub spec fn has_one_spelling_per_team(services: [Service]) -> Bool {
   }
 }
 
+// Whether it's the earliest hour with data, or none if no hour has any.
+pub spec fn is_start(start: Moment?, counts: [Count]) -> Bool {
+  hour = start else return every count in counts { not count.has_data() }
+  counts.any(count => count.has_data() and count.hour == hour)
+    and every count in counts { not count.has_data() or hour <= count.hour }
+}
+
 // Whether a required task was already open at the start of the earliest hour with data.
 pub spec fn predates_counts(task: Task, counts: [Count]) -> Bool {
-  task.required and any first in counts {
+  any first in counts {
     first.has_data()
       and every other in counts { not other.has_data() or first.hour <= other.hour }
-      and task.opened_at < first.hour
-      and not (task.done_at is some(done) and done <= first.hour)
+      and holds_since_before(task, first.hour)
   }
+}
+
+pub spec fn holds_since_before(task: Task, start: Moment) -> Bool {
+  task.required and task.opened_at < start and not (task.done_at is some(done) and done <= start)
 }
 
 // Whether a finding blames another service for failures in an hour that began once it was retired.

@@ -1,4 +1,5 @@
-part of catalog
+// Why filing loses nothing.
+part of account
 
 // What the accounts hold, before they're sorted, once these records have been filed.
 spec fn is_filed(
