@@ -7,7 +7,8 @@ import ./catalog { Catalog }
 import ./catalog_spec { are_by_expiry, expires_first }
 import ./problem { Kind }
 import ./records { Hour, Name, Release, Time, Waiver }
-import ./report { Report, ServiceReport, TeamReport, stood }
+import ./report { Report, ServiceReport, TeamReport }
+import ./roster { Roster, stood }
 import ./standing { Standing }
 
 // `fix` has the task's id, and `waived` the waiver's.
@@ -248,25 +249,27 @@ fn Log.new(catalog: Catalog, report: Report, now: Time) -> Log {
   claim are_all_by(result.rulings, catalog, now) and are_right(result.rulings, catalog)
   claim result.has_unused(catalog)
 
+  roster = Roster(report)
   var log = Log { rulings: [], unused: catalog.waivers.group_by(waiver => waiver.team) }
   for release in catalog.releases.filter(each => each.shipped_at <= now) {
     invariant are_right(log.rulings, catalog) and log.has_unused(catalog)
 
-    log.add(catalog, report, release)
+    log.add(catalog, roster, release)
   }
 
   log
 }
 
-fn Log.add(edit self, catalog: Catalog, report: Report, release: Release) {
-  proved require report.is_right(catalog) and release.shipped_at.round_down(1h) <= report.at
+fn Log.add(edit self, catalog: Catalog, roster: Roster, release: Release) {
+  proved require roster.report.is_right(catalog)
+  proved require release.shipped_at.round_down(1h) <= roster.report.at
   proved require are_right(@rulings, catalog) and @has_unused(catalog)
   claim are_right(@rulings, catalog) and @has_unused(catalog)
   claim @rulings.map(ruling => ruling.release)
     == (old @rulings).map(ruling => ruling.release) + [release]
 
   team = catalog.account(release.service).service.team
-  standing = report.standing_at(team, release.shipped_at.round_down(1h))
+  standing = roster.standing_at(team, release.shipped_at.round_down(1h))
   verdict = @verdict(catalog, Proposal.of(release), standing)
   if verdict is :waived(id) { @unused[team].retain(waiver => waiver.id != id) }
   @rulings.push(Ruling { release, standing, verdict })

@@ -9,6 +9,7 @@ import ./records { Count, Finding, Release, Service, format_time }
 import ./render
 import ./replay { Change }
 import ./report { Report, ServiceReport }
+import ./roster { Roster }
 import ./standing { Standing }
 import ./worlds { World, last_hour }
 
@@ -218,7 +219,8 @@ test "each service's history and spending match the model" (seed: u64) {
 test "a team's earlier standing is the one that a report gave then" (seed: u64) {
   world = each(World(seed), World.slow(seed), World(seed).with_retirements(seed))
   catalog = world.catalog()
-  latest = Report(catalog, world.hour(150))
+  report = Report(catalog, world.hour(150))
+  latest = Roster(report)
   for at in Int(seed % 7) - 7..150 by 7 {
     then = Report(catalog, world.hour(at))
     for team in then.teams {

@@ -5,9 +5,9 @@ import unicode
 import ./budget { Policy, Usage }
 import ./charges { Charge }
 import ./gate { Decision, Freeze, Ruling }
-import ./records { Service, Task, format_time }
-import ./replay { Change }
-import ./report { Report, Retirement, ServiceReport, TeamReport }
+import ./records { Task, format_time }
+import ./report { Report, ServiceReport, TeamReport }
+import ./roster { Member, Roster, members }
 import ./thaw { Thaw }
 import ./warnings { Warning }
 
@@ -23,8 +23,9 @@ pub fn standings(report: Report) -> Text {
     }
   }
 
+  roster = Roster(report)
   lines = report.teams.flat_map(
-    team => team_lines(team, report.at) + team_warnings(team, report.retirements)
+    team => team_lines(team, report.at) + warning_lines(roster.team(team.name))
   ) + former_teams_warnings(report)
   var text = "Standings at {format_time(report.at)}\n\n{format_table(rows)}\n"
   for line in lines { text.add("{printf.replace_control_chars(line)}\n") }
@@ -33,20 +34,15 @@ pub fn standings(report: Report) -> Text {
 
 // Every change of standing, oldest first, with the figures at the time.
 pub fn history(report: Report) -> Text {
-  var rows = List<List<Text>>()
-  for team in report.teams {
-    for each in team.services { rows.append(history_rows(each.service, each.history)) }
-  }
-
-  for each in report.retirements { rows.append(history_rows(each.service, each.history)) }
-
+  var rows = members(report).flat_map(member => history_rows(member))
   rows.sort()
   rows.insert(0, ["time", "service", "standing"] + usage_headings)
   format_table(rows)
 }
 
-fn history_rows(service: Service, changes: [Change]) -> List<List<Text>> {
-  changes.map(change => {
+fn history_rows(member: Member) -> List<List<Text>> {
+  Member { service, history, .. } = member
+  history.map(change => {
     cells: List<Text> = [format_time(change.at), service.name, change.standing.name]
     cells + usage_cells(service.policy, change.usage)
   })
@@ -179,38 +175,26 @@ fn thaw_lines(report: ServiceReport, thaw: Thaw) -> List<Text> {
   lines
 }
 
-// In order of service, whether or not it has left.
-fn team_warnings(team: TeamReport, retirements: [Retirement]) -> List<Text> {
-  var by_service = team.services.map(each => (each.service.name, each.warnings))
-  for each in retirements {
-    if each.service.team == team.name { by_service.push((each.service.name, each.warnings)) }
-  }
-
-  by_service.sort_by(each => each.0[..])
-  by_service.flat_map(((name, warnings)) => warning_lines(name, warnings))
-}
-
 // These have no team's line to go under.
 fn former_teams_warnings(report: Report) -> List<Text> {
   teams = Set.of(report.teams.map(team => team.name))
-  var lines = List<Text>()
-  for Retirement { service, warnings, .. } in report.retirements {
-    if not teams.has(service.team) { lines.append(warning_lines(service.name, warnings)) }
-  }
-
+  var lines = warning_lines(members(report).filter(member => not teams.has(member.service.team)))
   if not lines.is_empty() { lines.insert(0, "Teams with no service left:") }
   lines
 }
 
-fn warning_lines(name: Str, warnings: [Warning]) -> List<Text> {
+fn warning_lines(services: [Member]) -> List<Text> {
   var lines = List<Text>()
-  for Warning { incident, hours_without_data, open_since } in warnings {
-    if hours_without_data > 0 {
-      lines.push("  {name} has no data for {hours_without_data.with_noun("hour")} of {incident}.")
-    }
+  for member in services {
+    name = member.service.name
+    for Warning { incident, hours_without_data, open_since } in member.warnings {
+      if hours_without_data > 0 {
+        lines.push("  {name} has no data for {hours_without_data.with_noun("hour")} of {incident}.")
+      }
 
-    if open_since is some(from) {
-      lines.push("  {name} has had {incident} open since {format_time(from)}.")
+      if open_since is some(from) {
+        lines.push("  {name} has had {incident} open since {format_time(from)}.")
+      }
     }
   }
 

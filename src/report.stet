@@ -6,9 +6,7 @@ import ./budget { Usage }
 import ./catalog { Catalog }
 import ./charges { Posting, are_in_order, owed, posted }
 import ./records { Hour, Name, Service, Span, Time }
-import ./replay {
-  Change, is_chronological, is_judged, is_true_usage, last_standing, matches_counts, replay,
-}
+import ./replay { Change, is_chronological, is_judged, last_standing, matches_counts, replay }
 import ./standing { Standing }
 import ./thaw { Thaw }
 import ./warnings { Warning }
@@ -137,18 +135,6 @@ pub spec fn Report.is_right(self, catalog: Catalog) -> Bool {
     and @teams.all_distinct(team => team.name)
 }
 
-// Whether a report for that hour gives the team this standing.
-pub spec fn stood(catalog: Catalog, name: Str, hour: Hour, standing: Standing) -> Bool {
-  opaque
-  every report: Report {
-    if report.at == hour and report.is_right(catalog) {
-      every team in report.teams {
-        if team.name == name { team.standing == standing }
-      }
-    }
-  }
-}
-
 // Reports on the last whole hour before `now`. Nothing that's dated after that hour affects it.
 pub fn Report.new(catalog: Catalog, now: Time) -> Report {
   claim result.at == now.round_down(1h)
@@ -174,46 +160,7 @@ pub fn Report.team(self, name: Str) -> read TeamReport {
   @teams.first_where(team => team.name == name) else panic("the team has a service left")
 }
 
-// Where a team stood at an hour up to the report's, which saves replaying the counts again.
-// It has to have had a service left at that hour.
-pub fn Report.standing_at(self, name: Str, hour: Hour) -> Standing {
-  claim every catalog: Catalog {
-    if @is_right(catalog) and hour <= @at { stood(catalog, name, hour, result) }
-  }
-
-  standings = @standings_at(name, hour)
-  worst = standings.max_by(standing => standing.severity) else panic("a team has a service")
-  prove every catalog: Catalog {
-    if @is_right(catalog) and hour <= @at { stood(catalog, name, hour, worst) }
-  } by {
-    is_searchable(self, catalog)
-    worst_stood(self, catalog, name, hour, worst)
-  }
-
-  worst
-}
-
-// The standings of the services that a team had left at that hour.
-fn Report.standings_at(self, name: Str, hour: Hour) -> List<Standing> {
-  claim if @is_in_order() {
-    every standing: Standing { result.has(standing) == @had(name, hour, standing) }
-  }
-
-  var standings = List<Standing>()
-  if @teams.first_where(each => each.name == name) is some(team) {
-    standings = team.services.map(each => standing_in(each.history, hour))
-  }
-
-  for each in @retirements {
-    if hour < each.left_at and each.service.team == name {
-      standings.push(standing_in(each.history, hour))
-    }
-  }
-
-  standings
-}
-
-fn standing_in(history: [Change], hour: Hour) -> Standing {
+pub fn standing_in(history: [Change], hour: Hour) -> Standing {
   claim if is_chronological(history) { result == standing_after(history, hour) }
 
   changes = history[..history.partition_point(change => change.at <= hour)]

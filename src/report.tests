@@ -3,7 +3,7 @@ import ./helpers { hour, service, traffic }
 import ./records { Incident, Records, format_time, parse_counts, parse_records }
 import ./render
 
-fn two_teams() -> Catalog {
+pub fn two_teams() -> Catalog {
   Catalog(
     Records {
       services: [service("web"), service("db", "storage"), service("cart"), service("ads")],
@@ -26,12 +26,6 @@ test "a team stands where its worst service does, and thaws with its last" {
   expect teams_at(41)[0] == ("shop", :frozen, hour(65))
   expect teams_at(64)[0] == ("shop", :frozen, hour(65))
   expect teams_at(65)[0] == ("shop", :normal, none)
-}
-
-test "a later report knows where each team stood before" {
-  latest = Report(two_teams(), hour(99))
-  expect [0, 1, 25, 26, 30, 31, 64, 65].map(at => latest.standing_at("shop", hour(at)))
-    == [:caution, :normal, :normal, :caution, :caution, :frozen, :frozen, :normal]
 }
 
 test "an hour that hasn't ended isn't judged" {

@@ -4,7 +4,7 @@ part of replay
 const longest_window = 65_535 * 24  // in hours
 
 // The earliest hour that a Moment can hold, so nothing has been counted or posted by then.
-const first_hour: Hour = Moment.from_seconds(-576_460_752_303).round_up(1h)
+pub const first_hour: Hour = Moment.from_seconds(-576_460_752_303).round_up(1h)
 
 spec fn last_hours(hours: Int, end: Hour) -> Span {
   Span { end, length: min(max(hours, 0), longest_window) * 1h }
