@@ -39,7 +39,7 @@ pub data Unknown { kind: Kind, name: Text }
 // A proposal's service is retired by its time.
 pub data Retired { service: Text }
 
-// What the releases so far have left. Each team's waivers are in the catalog's order.
+// The releases so far, and each team's waivers that they haven't used, in the catalog's order.
 type Log { rulings: List<Ruling>, unused: Map<Name, List<Waiver>> }
 
 // The rules of README.md, with none of the code's helpers. `earlier` are the releases before it.

@@ -96,7 +96,7 @@ test "only a release that has no other way through uses up a waiver" {
     == [:clear, :emergency, :fix("T"), :waived("W")]
 }
 
-test "a team with no service left still has its releases listed" {
+test "a team with no remaining service still has its releases listed" {
   records = Records {
     services: [retired("web", 9)],
     releases: shipped([hour(0), hour(8)]),

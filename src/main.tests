@@ -592,7 +592,7 @@ test "a service is a wrong option for the gate from the moment it's retired" wit
   })
 }
 
-test "standing leaves out a retired service, and a team with none left" with scenarios {
+test "standing leaves out a retired service, and a team with no other" with scenarios {
   with_demo(() => {
     write_retirements(2)
     expect run_demo("standing", "2027-01-01T01:59:00Z") == """

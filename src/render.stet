@@ -146,7 +146,10 @@ fn team_lines(team: TeamReport, at: Moment) -> List<Text> {
   earliest = team.earliest_thaw else return ["Team {team.name}: {team.standing.name}"]
   var lines: List<Text> = ["Team {team.name}: frozen until {format_time(earliest)} at the earliest"]
   for each in team.services {
-    if each.thaw is some(thaw) { lines.append(thaw_lines(each, thaw)) }
+    thaw = each.thaw else continue
+    lines.append(thaw_lines(each, thaw))
+
+    // Only a freeze that it was in at `retired_at` keeps a retired service here (see Report.new).
     if each.service.is_retired(at) { lines.push(retired_line) }
   }
 

@@ -126,7 +126,7 @@ test "a forgotten incident that moves a later outage's charge is named" {
     """)
 }
 
-test "a retired service's incidents are still named, even if its team has no service left" {
+test "a retired service's incidents are still named, even if its team has no other service" {
   records = Records {
     services: [service("web"), retired("old", 10), retired("fax", 10, "office")],
     incidents: [

@@ -11,7 +11,8 @@ import ./standing { Standing }
 import ./thaw { Thaw }
 import ./warnings { Warning }
 
-// Teams and services are in order of name. A team with no service left isn't listed.
+// Teams and services are in order of name. A service remains under its team until it leaves for
+// `retirements`, and a team with no remaining service isn't listed.
 pub data Report { at: Hour, teams: List<TeamReport>, retirements: List<Retirement> }
 
 pub data TeamReport {
@@ -93,6 +94,15 @@ pub spec fn ServiceReport.stays(self, at: Hour) -> Bool {
   }
 }
 
+pub spec fn ServiceReport.is_frozen_if_retired(self, at: Hour) -> Bool {
+  opaque
+  if @service.retired_at is some(retired) and retired <= at {
+    standing_after(@history, retired) == :frozen and @thaw is not none
+  } else {
+    true
+  }
+}
+
 // Whether it followed the rules until it left, left as soon as it could, and has the warnings that
 // are due at `at`.
 pub spec fn Retirement.is_right(self, catalog: Catalog, at: Hour) -> Bool {
@@ -146,18 +156,29 @@ pub fn Report.new(catalog: Catalog, now: Time) -> Report {
     last_standing(each.history) != :frozen and each.service.is_retired(now)
   }
 
+  // A retired service remains only if it was frozen when it was retired, and still is.
+  claim every team in result.teams {
+    every each in team.services { each.is_frozen_if_retired(result.at) }
+  }
+
   at: Hour = now.round_down(1h)
   (by_team, retirements) = report_services(catalog, at)
   var teams = by_team.map((name, services) => report_team(name, services))
   teams.sort_by(team => team.name[..])
+  prove every team in teams {
+    every each in team.services { each.is_frozen_if_retired(at) }
+  } by {
+    only_a_freeze_keeps(each, catalog, at)
+  }
+
   Report { at, teams, retirements }
 }
 
-// `name` has to be a team that has a service left.
+// `name` has to be a team that has a remaining service.
 pub fn Report.team(self, name: Str) -> read TeamReport {
   claim result.name == name and @teams.has(result)
 
-  @teams.first_where(team => team.name == name) else panic("the team has a service left")
+  @teams.first_where(team => team.name == name) else panic("the team has a remaining service")
 }
 
 pub fn standing_in(history: [Change], hour: Hour) -> Standing {

@@ -43,7 +43,7 @@ test "the best hour is sought in the whole window, and no further back" {
   }
 }
 
-test "when only a task is left, the thaw can come in the next hour" {
+test "when only a task remains, the thaw can come in the next hour" {
   tasks: List<Task> = [task("A", "web", 32, 40), task("B", "web", 32, 70), task("C", "web", 61)]
   expect thaw_at(60, traffic("web", 0, 100, [(30, 300)]), tasks)
     == Thaw { obstacles: [:tasks], open_tasks: [tasks[1]], earliest: hour(61), hourly_good: 100 }

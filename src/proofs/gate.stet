@@ -1,4 +1,4 @@
-// Why the log always has the right waivers left.
+// Why the log always knows which waivers are unused.
 part of gate
 
 spec fn Log.has_unused(self, catalog: Catalog) -> Bool {

@@ -10,7 +10,7 @@ spec fn last_hours(hours: Int, end: Hour) -> Span {
   Span { end, length: min(max(hours, 0), longest_window) * 1h }
 }
 
-// The window is right at `clock`, and so is each shorter one, which is what will be left of it
+// The window is right at `clock`, and so is each shorter one, which is what will remain of it
 // later.
 spec fn shows(window: Window, account: Account, postings: [Posting], clock: Hour) -> Bool {
   window.slots.size == account.service.policy.window_days * 24

@@ -1,4 +1,4 @@
-// Why a retired service's history is still true once it's cut short.
+// Why a retired service stays only in a freeze, and why its history is true once it's cut short.
 part of report
 
 pub spec fn standing_after(history: [Change], hour: Hour) -> Standing {
@@ -33,4 +33,12 @@ proof fn cut_keeps_earlier(history: [Change], cut: Hour, hour: Hour) {
   claim kept.filter(change => change.at < hour) == history.filter(change => change.at < hour)
 
   if history.size > 0 { cut_keeps_earlier(history[..history.size - 1], cut, hour) }
+}
+
+proof fn only_a_freeze_keeps(report: ServiceReport, catalog: Catalog, at: Hour) {
+  require report.is_right(catalog, at), report.stays(at)
+  claim report.is_frozen_if_retired(at)
+
+  prove report.history.filter(change => change.at <= at) == report.history
+  prove not may_leave(report.service, report.history, at)
 }
