@@ -57,10 +57,16 @@ pub fn waiver(id: Str, team: Str, granted: Int, expires: Int) -> Waiver {
   Waiver { id, team, granted_at: hour(granted), expires_at: hour(expires), reason: "Agreed launch" }
 }
 
-// 100 good requests in each hour, except for the failures that are given by hour.
-pub fn traffic(name: Str, from: Int, until: Int, failures: [(Int, Int)] = []) -> List<Count> {
+// `good` requests in each hour, and no failures but those that are given by hour.
+pub fn traffic(
+  name: Str,
+  from: Int,
+  until: Int,
+  failures: [(Int, Int)] = [],
+  good: Tally = 100,
+) -> List<Count> {
   List.filled_by(until - from, offset => {
     bad = failures.sum(((at, number)) => if at == from + offset { number } else { 0 })
-    count(name, from + offset, 100, bad)
+    count(name, from + offset, good, bad)
   })
 }

@@ -1,29 +1,85 @@
 // These tests run the real main on a simulated machine.
 import server/scenarios { CommandResult, run_command, write_file }
-import ./helpers { count, hour }
+import ./helpers { count, hour, traffic }
 import ./records { Count, format_time }
 
 const demo_records: [u8] = embed "../demo/records.json"
 const demo_counts: [u8] = embed "../demo/counts.csv"
 
+fn with_empty_disk(scene: fn()) { scenarios.run(main, autostart: false, scene) }
+
+// The disk starts with the demo's records.json and counts.csv.
 fn with_demo(scene: fn()) {
   files: [(Str, [u8])] = [("records.json", demo_records), ("counts.csv", demo_counts)]
   scenarios.run(main, autostart: false, files: files, scene)
 }
 
-fn run_demo(command: Str, at: Str) -> Text {
+// What a command that succeeds prints, for records.json and counts.csv.
+fn output_of(command: Str, at: Str) -> Text {
   result = run_command("{command} records.json counts.csv --at {at}")
   expect result.exit_code == 0 and result.stderr == ""
   result.stdout
+}
+
+fn ask_gate(options: Str) -> CommandResult { run_command("gate records.json counts.csv {options}") }
+
+// The gate is asked about `service`.
+fn every_command(service: Str) -> List<Text> {
+  ["standing", "history", "charges", "releases", "gate --service {service}"]
 }
 
 fn refusal(exit_code: u8, message: Str) -> CommandResult {
   CommandResult { exit_code, stderr: "error-budget: {message}\n" }
 }
 
+fn given_twice(option: Str) -> CommandResult { refusal(2, "{option} was given twice (see --help)") }
+
+fn let_through(stdout: Str) -> CommandResult { CommandResult { exit_code: 0, stdout } }
+
+// Its window is one day, and by default it may fail one request in a hundred.
+fn service_json(
+  name: Str,
+  team: Str = "shop",
+  retired_at: Int? = none,
+  target: Str = "99",
+  stale_after: Int? = none,
+) -> Text {
+  var policy: List<Text> = [`"target": ` + target, `"window_days": 1`]
+  if stale_after is some(hours) { policy.push(`"stale_after": ` + "{hours}") }
+
+  var fields: List<Text> = [text_field("name", name), text_field("team", team)]
+  if retired_at is some(at) { fields.push(text_field("retired_at", format_time(hour(at)))) }
+  fields.push(`"policy": ` + object(policy))
+  object(fields)
+}
+
+fn text_field(name: Str, value: Str) -> Text { "\"{name}\": \"{value}\"" }
+
+fn object(fields: [Text]) -> Text { "\{{fields.join(", ")}}" }
+
+// Writes both files. `more` is the JSON of the records' other lists.
+fn write_inputs(services: [Text], counts: [Count], more: Str = "") {
+  lists: Text = if more.is_empty() { "" } else { ", {more}" }
+  write_file("records.json", "\{\"services\": [{services.join(", ")}]{lists}}")
+  rows = counts.map(each => "{each.service},{format_time(each.hour)},{each.good},{each.bad}\n")
+  write_file("counts.csv", "service,hour,good,bad\n{rows.join("")}")
+}
+
+// shop keeps web, and retires old, which is in caution from hour 2. office retires fax at hour 1.
+fn write_retirements(old_retired_at: Int, later_counts: [Count] = [], more: Str = "") {
+  services = [
+    service_json("web"),
+    service_json("old", retired_at: old_retired_at),
+    service_json("fax", "office", retired_at: 1),
+  ]
+  counts = traffic("web", 0, 3, good: 1000)
+    + [count("old", 0, 1000, 0), count("old", 1, 984, 16), count("fax", 0, 999, 1)]
+  write_inputs(services, counts + later_counts, more)
+}
+
 test "standing shows each budget, and the way out of a freeze" with scenarios {
   with_demo(() => {
-    expect run_demo("standing", "2027-01-07T00:59:00Z") == """
+    expect output_of("standing", "2027-01-07T00:59:00Z") == """
       Standings at 2027-01-07T00:00:00Z
 
       team       service   standing  target  allowance  spent    used  hours with data
@@ -45,7 +101,7 @@ test "standing shows each budget, and the way out of a freeze" with scenarios {
 
 test "history shows the freeze moving, and checkout waiting for its postmortem" with scenarios {
   with_demo(() => {
-    expect run_demo("history", "2027-01-07T00:00:00Z") == """
+    expect output_of("history", "2027-01-07T00:00:00Z") == """
       time                  service   standing  allowance  spent    used  hours with data
       2027-01-04T01:00:00Z  checkout  normal          6.0      0    0.0%              1/1
       2027-01-04T01:00:00Z  database  normal          7.5      0    0.0%              1/1
@@ -61,7 +117,7 @@ test "history shows the freeze moving, and checkout waiting for its postmortem" 
 
 test "charges names one payer for each hour's failures" with scenarios {
   with_demo(() => {
-    expect run_demo("charges", "2027-01-07T00:00:00Z") == """
+    expect output_of("charges", "2027-01-07T00:00:00Z") == """
       service,hour,failed,budget,exemption,incident
       checkout,2027-01-04T20:00:00Z,9,checkout,,
       checkout,2027-01-05T14:00:00Z,320,database,,INC-1
@@ -73,13 +129,13 @@ test "charges names one payer for each hour's failures" with scenarios {
       """
 
     // The finding of 09:40 takes effect at 10:00, as it does for the standings.
-    expect run_demo("charges", "2027-01-06T09:50:00Z").contains(",320,checkout,,\n")
+    expect output_of("charges", "2027-01-06T09:50:00Z").contains(",320,checkout,,\n")
   })
 }
 
 test "stale counts are reported as missing data" with scenarios {
   with_demo(() => {
-    output = run_demo("standing", "2030-01-01T00:00:00Z")
+    output = output_of("standing", "2030-01-01T00:00:00Z")
     expect output.contains("checkout  caution    99.9%        0.0      0     -             0/48\n")
     expect output.contains("- have counts for 90% of its window's hours\n")
     expect output.contains("- have a count for the latest hour\n")
@@ -89,14 +145,14 @@ test "stale counts are reported as missing data" with scenarios {
 test "without --at, the report is for the clock's time" with scenarios {
   with_demo(() => {
     now = format_time(Clock.now().round_down(1h))
-    expect run_command("standing records.json counts.csv").stdout == run_demo("standing", now)
+    expect run_command("standing records.json counts.csv").stdout == output_of("standing", now)
   })
 }
 
 test "a title can't forge a line of the report" with scenarios {
   with_demo(() => {
     write_file("records.json", demo_records.replace("replica lag", `\nTeam platform: normal`))
-    expect run_demo("standing", "2027-01-07T00:00:00Z").contains("Alert on \u{fffd}Team platform")
+    expect output_of("standing", "2027-01-07T00:00:00Z").contains("Alert on \u{fffd}Team platform")
   })
 }
 
@@ -139,31 +195,13 @@ test "a stray space can't hide a team's freeze" with scenarios {
   })
 }
 
-// A service's JSON. It may fail one request in a hundred, over one day.
-fn service_json(name: Str, team: Str = "shop") -> Text {
-  `{"name": "` + name + `", "team": "` + team + `", "policy": {"target": 99, "window_days": 1}}`
-}
-
-// Writes both files. `more` is the JSON of the records' other lists.
-fn write_inputs(services: [Text], counts: [Count], more: Str = "") {
-  lists: Text = if more.is_empty() { "" } else { ", {more}" }
-  write_file("records.json", "\{\"services\": [{services.join(", ")}]{lists}}")
-  rows = counts.map(each => "{each.service},{format_time(each.hour)},{each.good},{each.bad}\n")
-  write_file("counts.csv", "service,hour,good,bad\n{rows.join("")}")
-}
-
-// A row for each of these hours, with no failures.
-fn steady(name: Str, from: Int, until: Int, good: Int) -> List<Count> {
-  List.filled_by(until - from, offset => count(name, from + offset, good, 0))
-}
-
 test "rows of zeros don't lift a freeze" with scenarios {
-  with_demo(() => {
+  with_empty_disk(() => {
     write_inputs(
       [service_json("web")],
-      [count("web", 0, 900, 100)] + steady("web", 1, 24, 0) + [count("web", 24, 1, 0)],
+      [count("web", 0, 900, 100)] + traffic("web", 1, 24, good: 0) + [count("web", 24, 1, 0)],
     )
-    expect run_demo("standing", "2027-01-02T01:00:00Z") == """
+    expect output_of("standing", "2027-01-02T01:00:00Z") == """
       Standings at 2027-01-02T01:00:00Z
 
       team  service  standing  target  allowance  spent  used  hours with data
@@ -179,11 +217,11 @@ test "rows of zeros don't lift a freeze" with scenarios {
 }
 
 test "a row of zeros isn't a service's first count" with scenarios {
-  with_demo(() => {
-    counts = steady("web", 0, 2, 0)
+  with_empty_disk(() => {
+    counts = traffic("web", 0, 2, good: 0)
       + [count("web", 2, 1000, 0), count("web", 3, 0, 0), count("web", 4, 1000, 0)]
     write_inputs([service_json("web")], counts)
-    expect run_demo("history", "2027-01-01T05:00:00Z") == """
+    expect output_of("history", "2027-01-01T05:00:00Z") == """
       time                  service  standing  allowance  spent  used  hours with data
       2027-01-01T03:00:00Z  web      normal         10.0      0  0.0%              1/1
       2027-01-01T04:00:00Z  web      caution        10.0      0  0.0%              1/2
@@ -193,7 +231,7 @@ test "a row of zeros isn't a service's first count" with scenarios {
 }
 
 test "a row of zeros is checked like any other" with scenarios {
-  with_demo(() => {
+  with_empty_disk(() => {
     write_inputs([service_json("web")], [count("web", 0, each(1000, 0), 0), count("web", 0, 0, 0)])
     expect run_command("standing records.json counts.csv --at 2027-01-01T01:00:00Z")
       == refusal(1, "web has two counts for 2027-01-01T00:00:00Z")
@@ -205,15 +243,15 @@ test "a row of zeros is checked like any other" with scenarios {
 }
 
 test "counts that begin while a required task is open are refused" with scenarios {
-  with_demo(() => {
+  with_empty_disk(() => {
     tasks = `
       "tasks": [{"id": "T-1", "service": "web", "title": "Write the postmortem",
         "opened_at": "2027-01-01T01:30:00Z", "done_at": "2027-01-01T02:30:00Z"}]
       `
-    counts = steady("web", 0, 2, 0) + [count("web", 2, 1000, 1), count("web", 3, 1000, 0)]
+    counts = traffic("web", 0, 2, good: 0) + [count("web", 2, 1000, 1), count("web", 3, 1000, 0)]
     write_inputs([service_json("web")], counts, tasks)
 
-    command = each("standing", "history", "charges", "releases", "gate --service web")
+    command = each(every_command("web"))
     at = each("2026-01-01T00:00:00Z", "2027-01-01T04:00:00Z")
     expect run_command("{command} records.json counts.csv --at {at}") == refusal(
       1,
@@ -223,7 +261,7 @@ test "counts that begin while a required task is open are refused" with scenario
 }
 
 test "a task that's optional, done by then or opened with the counts is accepted" with scenarios {
-  with_demo(() => {
+  with_empty_disk(() => {
     tasks = `
       "tasks": [
         {"id": "T-1", "service": "web", "title": "Mend it", "opened_at": "2027-01-01T00:00:00Z"},
@@ -234,9 +272,9 @@ test "a task that's optional, done by then or opened with the counts is accepted
         {"id": "T-4", "service": "api", "title": "Mend it", "opened_at": "2027-01-01T00:30:00Z"}
       ]
       `
-    counts = steady("web", 0, 2, 1000) + [count("web", 2, 1000, 1), count("api", 2, 500, 0)]
+    counts = traffic("web", 0, 2, good: 1000) + [count("web", 2, 1000, 1), count("api", 2, 500, 0)]
     write_inputs([service_json("web"), service_json("api")], counts, tasks)
-    expect run_demo("standing", "2027-01-01T03:00:00Z") == """
+    expect output_of("standing", "2027-01-01T03:00:00Z") == """
       Standings at 2027-01-01T03:00:00Z
 
       team  service  standing  target  allowance  spent  used  hours with data
@@ -250,7 +288,7 @@ test "a task that's optional, done by then or opened with the counts is accepted
 }
 
 test "standing says how many hours of an incident have no data" with scenarios {
-  with_demo(() => {
+  with_empty_disk(() => {
     lists = `
       "incidents": [
         {"id": "INC-9", "service": "web",
@@ -266,12 +304,12 @@ test "standing says how many hours of an incident have no data" with scenarios {
         "from": "2027-01-01T10:00:00Z", "until": "2027-01-01T13:00:00Z",
         "granted_at": "2027-01-01T00:00:00Z"}]
       `
-    counts = steady("web", 0, 1, 1000)
-      + steady("web", 3, 10, 1000)
-      + steady("web", 11, 12, 0)
-      + steady("web", 12, 26, 1000)
+    counts = traffic("web", 0, 1, good: 1000)
+      + traffic("web", 3, 10, good: 1000)
+      + traffic("web", 11, 12, good: 0)
+      + traffic("web", 12, 26, good: 1000)
     write_inputs([service_json("web")], counts, lists)
-    expect run_demo("standing", "2027-01-02T02:00:00Z") == """
+    expect output_of("standing", "2027-01-02T02:00:00Z") == """
       Standings at 2027-01-02T02:00:00Z
 
       team  service  standing  target  allowance  spent  used  hours with data
@@ -286,7 +324,7 @@ test "standing says how many hours of an incident have no data" with scenarios {
 }
 
 test "standing names each incident that's still open, under its own team" with scenarios {
-  with_demo(() => {
+  with_empty_disk(() => {
     incidents = `
       "incidents": [
         {"id": "INC-1", "service": "web", "from": "2027-01-01T01:00:00Z",
@@ -300,11 +338,11 @@ test "standing names each incident that's still open, under its own team" with s
       ]
       `
     services = [service_json("web"), service_json("api"), service_json("db", "platform")]
-    counts = steady("api", 0, 4, 1000)
-      + steady("db", 0, 4, 1000)
+    counts = traffic("api", 0, 4, good: 1000)
+      + traffic("db", 0, 4, good: 1000)
       + [count("web", 0, 1000, 0), count("web", 1, 900, 100), count("web", 3, 1000, 0)]
     write_inputs(services, counts, incidents)
-    expect run_demo("standing", "2027-01-01T04:30:00Z") == """
+    expect output_of("standing", "2027-01-01T04:30:00Z") == """
       Standings at 2027-01-01T04:00:00Z
 
       team      service  standing  target  allowance  spent    used  hours with data
@@ -327,21 +365,21 @@ test "standing names each incident that's still open, under its own team" with s
 }
 
 test "every command refuses a waiver for an unknown team" with scenarios {
-  with_demo(() => {
+  with_empty_disk(() => {
     waivers = `
       "waivers": [{"id": "W-1", "team": "shopping", "reason": "Agreed launch",
         "granted_at": "2027-01-01T00:00:00Z", "expires_at": "2027-01-01T12:00:00Z"}]
       `
     write_inputs([service_json("web")], [count("web", 0, 1000, 0)], waivers)
 
-    command = each("standing", "history", "charges", "releases", "gate --service web")
+    command = each(every_command("web"))
     expect run_command("{command} records.json counts.csv --at 2027-01-01T01:00:00Z")
       == refusal(1, "team shopping is named, but isn't in the records")
   })
 }
 
 test "releases lists each verdict in turn, up to the exact time" with scenarios {
-  with_demo(() => {
+  with_empty_disk(() => {
     lists = `
       "tasks": [{"id": "T-1", "service": "web", "title": "Mend it",
         "opened_at": "2027-01-01T02:10:00Z", "done_at": "2027-01-01T03:30:00Z"}],
@@ -365,9 +403,10 @@ test "releases lists each verdict in turn, up to the exact time" with scenarios 
         {"id": "R-12", "service": "web", "shipped_at": "2027-01-01T04:21:00Z"}
       ]
       `
-    counts = [count("web", 0, 1000, 0), count("web", 1, 900, 100)] + steady("web", 2, 4, 1000)
+    counts =
+      [count("web", 0, 1000, 0), count("web", 1, 900, 100)] + traffic("web", 2, 4, good: 1000)
     write_inputs([service_json("web")], counts, lists)
-    expect run_demo("releases", "2027-01-01T04:20:00Z") == """
+    expect output_of("releases", "2027-01-01T04:20:00Z") == """
       release,service,shipped_at,standing,verdict,by
       R-1,web,2027-01-01T01:59:00Z,normal,clear,
       R-2,web,2027-01-01T02:00:00Z,frozen,emergency,
@@ -382,7 +421,7 @@ test "releases lists each verdict in turn, up to the exact time" with scenarios 
 }
 
 test "a later finding neither excuses a breach nor makes one" with scenarios {
-  with_demo(() => {
+  with_empty_disk(() => {
     lists = `
       "incidents": [{"id": "INC-1", "service": "web",
         "from": "2027-01-01T00:00:00Z", "until": "2027-01-01T01:00:00Z",
@@ -394,9 +433,11 @@ test "a later finding neither excuses a breach nor makes one" with scenarios {
         {"id": "R-4", "service": "db", "shipped_at": "2027-01-01T03:00:00Z"}
       ]
       `
-    counts = [count("web", 0, 900, 100)] + steady("web", 1, 4, 1000) + steady("db", 0, 4, 1000)
+    counts = [count("web", 0, 900, 100)]
+      + traffic("web", 1, 4, good: 1000)
+      + traffic("db", 0, 4, good: 1000)
     write_inputs([service_json("web"), service_json("db", "platform")], counts, lists)
-    expect run_demo("releases", "2027-01-01T04:00:00Z") == """
+    expect output_of("releases", "2027-01-01T04:00:00Z") == """
       release,service,shipped_at,standing,verdict,by
       R-1,web,2027-01-01T02:30:00Z,frozen,breach,
       R-2,db,2027-01-01T02:30:00Z,normal,clear,
@@ -407,20 +448,16 @@ test "a later finding neither excuses a breach nor makes one" with scenarios {
   })
 }
 
-fn ask_gate(options: Str) -> CommandResult { run_command("gate records.json counts.csv {options}") }
-
-fn let_through(stdout: Str) -> CommandResult { CommandResult { exit_code: 0, stdout } }
-
 test "neither caution nor another team's freeze holds a release" with scenarios {
-  with_demo(() => {
-    counts = [count("web", 0, 992, 8), count("db", 0, 900, 100)] + steady("db", 1, 3, 1000)
+  with_empty_disk(() => {
+    counts = [count("web", 0, 992, 8), count("db", 0, 900, 100)] + traffic("db", 1, 3, good: 1000)
     write_inputs([service_json("web"), service_json("db", "platform")], counts)
     expect ask_gate("--service web --at 2027-01-01T03:59:00Z") == let_through("clear\n")
   })
 }
 
 test "a blocked release exits with 4, and gives every reason" with scenarios {
-  with_demo(() => {
+  with_empty_disk(() => {
     lists = `
       "tasks": [{"id": "T-1", "service": "db", "title": "Mend it",
         "opened_at": "2027-01-01T01:00:00Z"}],
@@ -433,13 +470,13 @@ test "a blocked release exits with 4, and gives every reason" with scenarios {
       service_json("api"),
       service_json("db", "platform"),
     ]
-    counts = steady("web", 0, 1, 1000)
-      + steady("web", 1, 4, 0)
+    counts = traffic("web", 0, 1, good: 1000)
+      + traffic("web", 1, 4, good: 0)
       + [count("cart", 0, 980, 20), count("cart", 3, 960, 40)]
-      + steady("cart", 1, 3, 1000)
+      + traffic("cart", 1, 3, good: 1000)
       + [count("api", 0, 900, 100)]
-      + steady("api", 1, 4, 1000)
-      + steady("db", 0, 4, 1000)
+      + traffic("api", 1, 4, good: 1000)
+      + traffic("db", 0, 4, good: 1000)
     write_inputs(services, counts, lists)
     stdout = """
       blocked
@@ -454,14 +491,15 @@ test "a blocked release exits with 4, and gives every reason" with scenarios {
 }
 
 test "a fix needn't wait for the hour, and comes before a waiver" with scenarios {
-  with_demo(() => {
+  with_empty_disk(() => {
     lists = `
       "tasks": [{"id": "T-1", "service": "api", "title": "Mend it",
         "opened_at": "2027-01-01T02:20:00Z", "required": false}],
       "waivers": [{"id": "W-1", "team": "shop", "reason": "Agreed launch",
         "granted_at": "2027-01-01T00:00:00Z", "expires_at": "2027-01-01T12:00:00Z"}]
       `
-    counts = steady("web", 0, 2, 1000) + [count("api", 0, 900, 100), count("api", 1, 1000, 0)]
+    counts =
+      traffic("web", 0, 2, good: 1000) + [count("api", 0, 900, 100), count("api", 1, 1000, 0)]
     write_inputs([service_json("web"), service_json("api")], counts, lists)
     expect ask_gate("--service web --task T-1 --at 2027-01-01T02:30:00Z")
       == let_through("fix T-1\n  api is frozen until 2027-01-01T21:00:00Z at the earliest.\n")
@@ -469,7 +507,7 @@ test "a fix needn't wait for the hour, and comes before a waiver" with scenarios
 }
 
 test "a release that ships just as its task is done is a fix" with scenarios {
-  with_demo(() => {
+  with_empty_disk(() => {
     lists = `
       "tasks": [{"id": "T-1", "service": "web", "title": "Mend it",
         "opened_at": "2027-01-01T01:00:00Z", "done_at": "2027-01-01T02:30:00Z"}],
@@ -491,7 +529,7 @@ test "a release that ships just as its task is done is a fix" with scenarios {
 }
 
 test "the gate comes after the releases that are recorded by its time" with scenarios {
-  with_demo(() => {
+  with_empty_disk(() => {
     lists = `
       "waivers": [
         {"id": "W-1", "team": "shop", "reason": "Agreed launch",
@@ -515,8 +553,8 @@ test "the gate comes after the releases that are recorded by its time" with scen
 }
 
 test "an emergency is let through, and still told of the hold" with scenarios {
-  with_demo(() => {
-    web = service_json("web").replace("}}", `, "stale_after": 1}}`)
+  with_empty_disk(() => {
+    web = service_json("web", stale_after: 1)
     write_inputs([web], [count("web", 0, 1000, 0)])
     expect ask_gate("--service web --emergency --at 2027-01-01T02:00:00Z")
       == let_through("emergency\n  web has no recent data.\n")
@@ -540,29 +578,12 @@ test "an unknown service or task is a wrong option, even if nothing is held" wit
   })
 }
 
-fn retired_json(name: Str, at: Int, team: Str = "shop") -> Text {
-  field = `"retired_at": "` + format_time(hour(at)) + `"`
-  service_json(name, team).replace(`"policy"`, field + `, "policy"`)
-}
-
-// shop keeps web, and retires old, which is in caution from hour 2. office retires fax at hour 1.
-fn write_retirements(old_retired_at: Int, later_counts: [Count] = [], more: Str = "") {
-  services = [
-    service_json("web"),
-    retired_json("old", old_retired_at),
-    retired_json("fax", 1, "office"),
-  ]
-  counts = steady("web", 0, 3, 1000)
-    + [count("old", 0, 1000, 0), count("old", 1, 984, 16), count("fax", 0, 999, 1)]
-  write_inputs(services, counts + later_counts, more)
-}
-
 test "every command refuses a release of a service that was retired" with scenarios {
-  with_demo(() => {
+  with_empty_disk(() => {
     releases = `"releases": [{"id": "R-7", "service": "old", "shipped_at": "2027-01-01T02:00:00Z"}]`
     write_retirements(2, more: releases)
 
-    command = each("standing", "history", "charges", "releases", "gate --service old")
+    command = each(every_command("old"))
     at = each("2027-01-01T01:00:00Z", "2027-01-01T04:00:00Z")
     expect run_command("{command} records.json counts.csv --at {at}")
       == refusal(1, "release R-7 shipped when old was already retired")
@@ -570,9 +591,9 @@ test "every command refuses a release of a service that was retired" with scenar
 }
 
 test "a retired service keeps its charges, and may have stray counts" with scenarios {
-  with_demo(() => {
+  with_empty_disk(() => {
     write_retirements(2, [count("old", 2, 5, 0)])
-    expect run_demo("charges", "2027-01-01T03:00:00Z") == """
+    expect output_of("charges", "2027-01-01T03:00:00Z") == """
       service,hour,failed,budget,exemption,incident
       fax,2027-01-01T00:00:00Z,1,fax,,
       old,2027-01-01T01:00:00Z,16,old,,
@@ -582,7 +603,7 @@ test "a retired service keeps its charges, and may have stray counts" with scena
 }
 
 test "a service is a wrong option for the gate from the moment it's retired" with scenarios {
-  with_demo(() => {
+  with_empty_disk(() => {
     write_retirements(2)
     expect ask_gate("--service old --at 2027-01-01T01:59:59.999999Z") == let_through("clear\n")
 
@@ -593,9 +614,9 @@ test "a service is a wrong option for the gate from the moment it's retired" wit
 }
 
 test "standing leaves out a retired service, and a team with no other" with scenarios {
-  with_demo(() => {
+  with_empty_disk(() => {
     write_retirements(2)
-    expect run_demo("standing", "2027-01-01T01:59:00Z") == """
+    expect output_of("standing", "2027-01-01T01:59:00Z") == """
       Standings at 2027-01-01T01:00:00Z
 
       team  service  standing  target  allowance  spent  used  hours with data
@@ -605,7 +626,7 @@ test "standing leaves out a retired service, and a team with no other" with scen
       Team shop: normal
 
       """
-    expect run_demo("standing", "2027-01-01T02:00:00Z") == """
+    expect output_of("standing", "2027-01-01T02:00:00Z") == """
       Standings at 2027-01-01T02:00:00Z
 
       team  service  standing  target  allowance  spent  used  hours with data
@@ -618,9 +639,9 @@ test "standing leaves out a retired service, and a team with no other" with scen
 }
 
 test "a retired service's history ends with its last hour" with scenarios {
-  with_demo(() => {
+  with_empty_disk(() => {
     write_retirements(2)
-    expect run_demo("history", "2027-01-01T03:00:00Z") == """
+    expect output_of("history", "2027-01-01T03:00:00Z") == """
       time                  service  standing  allowance  spent   used  hours with data
       2027-01-01T01:00:00Z  fax      normal         10.0      1  10.0%              1/1
       2027-01-01T01:00:00Z  old      normal         10.0      0   0.0%              1/1
@@ -632,14 +653,14 @@ test "a retired service's history ends with its last hour" with scenarios {
 }
 
 test "a retired service doesn't freeze its team as its window empties" with scenarios {
-  with_demo(() => {
+  with_empty_disk(() => {
     write_retirements(2, [count("web", 25, 1000, 0)])
     expect ask_gate("--service web --at 2027-01-02T02:00:00Z") == let_through("clear\n")
   })
 }
 
 test "a retired service counts for its team's earlier releases only" with scenarios {
-  with_demo(() => {
+  with_empty_disk(() => {
     releases = `
       "releases": [
         {"id": "R-1", "service": "old", "shipped_at": "2027-01-01T02:59:59Z"},
@@ -648,7 +669,7 @@ test "a retired service counts for its team's earlier releases only" with scenar
       ]
       `
     write_retirements(3, more: releases)
-    expect run_demo("releases", "2027-01-01T04:00:00Z") == """
+    expect output_of("releases", "2027-01-01T04:00:00Z") == """
       release,service,shipped_at,standing,verdict,by
       R-1,old,2027-01-01T02:59:59Z,caution,clear,
       R-2,web,2027-01-01T02:59:59Z,caution,clear,
@@ -659,19 +680,19 @@ test "a retired service counts for its team's earlier releases only" with scenar
 }
 
 test "every command refuses blame for failures after the blamed service retired" with scenarios {
-  with_demo(() => {
+  with_empty_disk(() => {
     incidents = `
       "incidents": [{"id": "INC-1", "service": "web",
         "from": "2027-01-01T01:00:00Z", "until": "2027-01-01T03:00:00Z",
         "findings": [{"at_fault": "old", "found_at": "2027-01-01T03:00:00Z"},
           {"at_fault": "web", "found_at": "2027-01-01T04:00:00Z"}]}]
       `
-    counts = steady("web", 0, 2, 1000)
+    counts = traffic("web", 0, 2, good: 1000)
       + [count("web", 3, 1000, 0), count("web", 2, 0, 5000)]
-      + steady("old", 0, 2, 1000)
-    write_inputs([service_json("web"), retired_json("old", 2)], counts, incidents)
+      + traffic("old", 0, 2, good: 1000)
+    write_inputs([service_json("web"), service_json("old", retired_at: 2)], counts, incidents)
 
-    command = each("standing", "history", "charges", "releases", "gate --service web")
+    command = each(every_command("web"))
     at = each("2027-01-01T01:00:00Z", "2027-01-01T04:00:00Z")
     expect run_command("{command} records.json counts.csv --at {at}")
       == refusal(1, "incident INC-1 blames old for failures when it was already retired")
@@ -679,7 +700,7 @@ test "every command refuses blame for failures after the blamed service retired"
 }
 
 test "a retired service may be blamed for earlier failures, and for its own" with scenarios {
-  with_demo(() => {
+  with_empty_disk(() => {
     incidents = `
       "incidents": [
         {"id": "INC-1", "service": "web", "from": "2027-01-01T01:00:00Z",
@@ -690,11 +711,11 @@ test "a retired service may be blamed for earlier failures, and for its own" wit
       ]
       `
     counts = [count("web", 0, 1000, 0), count("web", 1, 900, 100), count("old", 2, 0, 7)]
-      + steady("web", 2, 4, 1000)
-      + steady("old", 0, 2, 1000)
-    services = [service_json("web"), retired_json("old", 2).replace("99", "1.0001")]
+      + traffic("web", 2, 4, good: 1000)
+      + traffic("old", 0, 2, good: 1000)
+    services = [service_json("web"), service_json("old", retired_at: 2, target: "1.0001")]
     write_inputs(services, counts, incidents)
-    expect run_demo("charges", "2027-01-01T04:00:00Z") == """
+    expect output_of("charges", "2027-01-01T04:00:00Z") == """
       service,hour,failed,budget,exemption,incident
       old,2027-01-01T02:00:00Z,7,old,,INC-2
       web,2027-01-01T01:00:00Z,100,old,,INC-1
@@ -704,8 +725,8 @@ test "a retired service may be blamed for earlier failures, and for its own" wit
 }
 
 test "a target that's written as a fraction is refused" with scenarios {
-  with_demo(() => {
-    web = service_json("web").replace("99", each("0.999", "1"))
+  with_empty_disk(() => {
+    web = service_json("web", target: each("0.999", "1"))
     write_inputs([web], [count("web", 0, 100, 900)])
 
     command = each("standing", "gate --service web")
@@ -717,12 +738,10 @@ test "a target that's written as a fraction is refused" with scenarios {
   })
 }
 
-fn given_twice(option: Str) -> CommandResult { refusal(2, "{option} was given twice (see --help)") }
-
 test "giving --service, --task or --at twice is a wrong option" with scenarios {
   with_demo(() => {
     (first, second) = ("2027-01-07T00:00:00Z", each("2027-01-05T00:00:00Z", "2027-01-07T00:00:00Z"))
-    for command in ["standing", "history", "charges", "releases", "gate --service database"] {
+    for command in every_command("database") {
       expect run_command("{command} --at {first} records.json counts.csv --at={second}")
         == given_twice("--at")
     }
@@ -744,20 +763,20 @@ test "an emergency is let through even if it's marked twice" with scenarios {
 }
 
 test "the gate says which frozen services have no recent data, or are retired" with scenarios {
-  with_demo(() => {
+  with_empty_disk(() => {
     incidents = `
       "incidents": [{"id": "INC-1", "service": "web",
         "from": "2027-01-01T00:00:00Z", "until": "2027-01-01T01:00:00Z",
         "findings": [{"at_fault": "vendor", "found_at": "2027-01-01T01:00:00Z"}]}]
       `
     services = [
-      service_json("web").replace("}}", `, "stale_after": 1}}`),
-      retired_json("old", 2).replace("}}", `, "stale_after": 2}}`),
-      retired_json("fax", 2),
+      service_json("web", stale_after: 1),
+      service_json("old", retired_at: 2, stale_after: 2),
+      service_json("fax", retired_at: 2),
       service_json("vendor"),
     ]
     counts = [count("web", 0, 999, 1)]
-      + steady("web", 1, 4, 1000)
+      + traffic("web", 1, 4, good: 1000)
       + [count("old", 0, 1000, 0), count("old", 1, 0, 500)]
       + [count("fax", 0, 1000, 0), count("fax", 1, 0, 500)]
     write_inputs(services, counts, incidents)
@@ -778,7 +797,7 @@ test "the gate says which frozen services have no recent data, or are retired" w
 }
 
 test "a release's own frozen service is told of its missing data in both ways" with scenarios {
-  with_demo(() => {
+  with_empty_disk(() => {
     counts = [count("web", 0, 900, 100), count("web", 3, 0, 0), count("web", 4, 1000, 0)]
     write_inputs([service_json("web")], counts)
     expect ask_gate("--service web --emergency --at 2027-01-01T04:30:00Z") == let_through("""
@@ -792,7 +811,7 @@ test "a release's own frozen service is told of its missing data in both ways" w
 }
 
 test "a service that's retired while frozen keeps its way out and its warnings" with scenarios {
-  with_demo(() => {
+  with_empty_disk(() => {
     lists = `
       "incidents": [
         {"id": "INC-1", "service": "old",
@@ -808,11 +827,15 @@ test "a service that's retired while frozen keeps its way out and its warnings" 
           "opened_at": "2027-01-01T02:00:00Z", "required": false}
       ]
       `
-    services = [service_json("web"), retired_json("old", 2), retired_json("fax", 1, "office")]
-    counts = steady("web", 0, 3, 1000)
+    services = [
+      service_json("web"),
+      service_json("old", retired_at: 2),
+      service_json("fax", "office", retired_at: 1),
+    ]
+    counts = traffic("web", 0, 3, good: 1000)
       + [count("old", 0, 1000, 0), count("old", 1, 900, 100), count("fax", 0, 1000, 0)]
     write_inputs(services, counts, lists)
-    expect run_demo("standing", "2027-01-01T03:00:00Z") == """
+    expect output_of("standing", "2027-01-01T03:00:00Z") == """
       Standings at 2027-01-01T03:00:00Z
 
       team  service  standing  target  allowance  spent    used  hours with data
@@ -838,18 +861,18 @@ test "a service that's retired while frozen keeps its way out and its warnings" 
 }
 
 test "the history of a service that's retired while frozen ends with its thaw" with scenarios {
-  with_demo(() => {
+  with_empty_disk(() => {
     tasks = `
       "tasks": [{"id": "T-1", "service": "web", "title": "Write the postmortem",
         "opened_at": "2027-01-01T01:30:00Z", "done_at": "2027-01-01T05:15:00Z"}]
       `
     counts = [count("web", 0, 985, 15)]
-      + steady("web", 1, 7, 1000)
+      + traffic("web", 1, 7, good: 1000)
       + [count("old", 0, 985, 15)]
-      + steady("old", 1, 5, 1000)
+      + traffic("old", 1, 5, good: 1000)
       + [count("old", 5, 0, 500), count("old", 6, 1000, 0)]
-    write_inputs([service_json("web"), retired_json("old", 2)], counts, tasks)
-    expect run_demo("history", "2027-01-01T07:00:00Z") == """
+    write_inputs([service_json("web"), service_json("old", retired_at: 2)], counts, tasks)
+    expect output_of("history", "2027-01-01T07:00:00Z") == """
       time                  service  standing  allowance  spent    used  hours with data
       2027-01-01T01:00:00Z  old      frozen         10.0     15  150.0%              1/1
       2027-01-01T01:00:00Z  web      frozen         10.0     15  150.0%              1/1
@@ -861,7 +884,7 @@ test "the history of a service that's retired while frozen ends with its thaw" w
 }
 
 test "the exemption that's charged is the first granted to the service at fault" with scenarios {
-  with_demo(() => {
+  with_empty_disk(() => {
     lists = `
       "incidents": [{"id": "INC-1", "service": "web",
         "from": "2027-01-01T01:00:00Z", "until": "2027-01-01T03:00:00Z",
@@ -881,9 +904,10 @@ test "the exemption that's charged is the first granted to the service at fault"
           "granted_at": "2027-01-01T04:15:00Z"}
       ]
       `
-    counts = List.filled_by(4, at => count("web", at, 995 - at, 5 + at)) + steady("db", 0, 4, 1000)
+    counts =
+      List.filled_by(4, at => count("web", at, 995 - at, 5 + at)) + traffic("db", 0, 4, good: 1000)
     write_inputs([service_json("web"), service_json("db", "platform")], counts, lists)
-    expect run_demo("charges", "2027-01-01T04:30:00Z") == """
+    expect output_of("charges", "2027-01-01T04:30:00Z") == """
       service,hour,failed,budget,exemption,incident
       web,2027-01-01T00:00:00Z,5,,EX-2,
       web,2027-01-01T01:00:00Z,6,db,,INC-1
@@ -895,16 +919,16 @@ test "the exemption that's charged is the first granted to the service at fault"
 }
 
 test "a later finding may give a retired service back its own failures" with scenarios {
-  with_demo(() => {
+  with_empty_disk(() => {
     incidents = `
       "incidents": [{"id": "INC-1", "service": "old",
         "from": "2027-01-01T01:00:00Z", "until": "2027-01-01T02:00:00Z",
         "findings": [{"at_fault": "web", "found_at": "2027-01-01T02:00:00Z"},
           {"at_fault": "old", "found_at": "2027-01-01T03:00:00Z"}]}]
       `
-    counts = steady("web", 0, 3, 1000) + [count("old", 0, 1000, 0), count("old", 1, 0, 7)]
-    write_inputs([service_json("web"), retired_json("old", 1)], counts, incidents)
-    expect run_demo("charges", "2027-01-01T03:00:00Z") == """
+    counts = traffic("web", 0, 3, good: 1000) + [count("old", 0, 1000, 0), count("old", 1, 0, 7)]
+    write_inputs([service_json("web"), service_json("old", retired_at: 1)], counts, incidents)
+    expect output_of("charges", "2027-01-01T03:00:00Z") == """
       service,hour,failed,budget,exemption,incident
       old,2027-01-01T01:00:00Z,7,old,,INC-1
 
@@ -913,7 +937,7 @@ test "a later finding may give a retired service back its own failures" with sce
 }
 
 test "releases take their turns to the microsecond, in any time zone" with scenarios {
-  with_demo(() => {
+  with_empty_disk(() => {
     lists = `
       "tasks": [{"id": "T-1", "service": "web", "title": "Mend it",
         "opened_at": "2027-01-01T01:00:00Z", "done_at": "2027-01-01T01:30:00Z"}],
@@ -927,7 +951,7 @@ test "releases take their turns to the microsecond, in any time zone" with scena
       `
     counts = [count("web", 0, 900, 100), count("web", 1, 1000, 0)]
     write_inputs([service_json("web")], counts, lists)
-    expect run_demo("releases", "2027-01-01T02:00:00Z") == """
+    expect output_of("releases", "2027-01-01T02:00:00Z") == """
       release,service,shipped_at,standing,verdict,by
       R-3,web,2027-01-01T01:30:00Z,frozen,fix,T-1
       R-2,web,2027-01-01T01:30:00.000001Z,frozen,waived,W-1
@@ -938,7 +962,7 @@ test "releases take their turns to the microsecond, in any time zone" with scena
 }
 
 test "findings that conflict are refused, even before they're made" with scenarios {
-  with_demo(() => {
+  with_empty_disk(() => {
     incidents = `
       "incidents": [
         {"id": "INC-1", "service": "web",
@@ -959,7 +983,7 @@ test "findings that conflict are refused, even before they're made" with scenari
 }
 
 test "a capital letter can't split a team in two" with scenarios {
-  with_demo(() => {
+  with_empty_disk(() => {
     write_inputs([service_json("web"), service_json("api", "Shop")], [count("web", 0, 1000, 0)])
     expect run_command("standing records.json counts.csv --at 2027-01-01T01:00:00Z")
       == refusal(1, "services web and api spell one team's name in different ways")
@@ -967,7 +991,7 @@ test "a capital letter can't split a team in two" with scenarios {
 }
 
 test "an unknown task is a wrong option, even for an emergency with no tasks" with scenarios {
-  with_demo(() => {
+  with_empty_disk(() => {
     write_inputs([service_json("web"), service_json("db", "platform")], [count("web", 0, 1000, 0)])
     expect ask_gate("--service web --task T-9 --emergency --at 2027-01-01T01:00:00Z")
       == refusal(2, "task T-9 isn't in the records")
