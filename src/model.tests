@@ -5,13 +5,13 @@ import ./budget { Usage }
 import ./charges { Payer, ledger }
 import ./gate { Decision, Freeze, Hold, Proposal, Ruling, Verdict }
 import ./helpers { count, hour }
-import ./records { Count, Finding, Release, Service, format_time }
+import ./records { Count, Finding, Incident, Release, Service, format_time }
 import ./render
 import ./replay { Change }
 import ./report { Report, ServiceReport }
 import ./roster { Roster }
 import ./standing { Standing }
-import ./worlds { World, last_hour }
+import ./worlds { World, last_hour, quiet_hour, random_hour, recovery_hour }
 
 fn model_payer(world: World, failed: Count, now: Moment) -> Payer {
   var latest: Finding? = none
@@ -96,6 +96,19 @@ fn model_has_left(service: Service, standing: Standing, now: Moment) -> Bool {
   service.retired_at is some(retired) and retired <= now and standing != :frozen
 }
 
+// Whether a finding blames another service for failures from its `retired_at` on.
+pub fn model_blames_retired(world: World, incident: Incident, finding: Finding) -> Bool {
+  blamed = world.service(finding.at_fault)
+  retired_at = blamed.retired_at else return false
+  blamed.name != incident.service and world.counts.any(each => {
+    each.service == incident.service
+      and each.bad > 0
+      and each.hour >= retired_at
+      and each.hour >= incident.from
+      and not (incident.until is some(until) and each.hour >= until)
+  })
+}
+
 fn model_history(world: World, service: Service, end: Moment) -> List<Change> {
   var history = List<Change>(), before = Standing.caution
   for at in 0..=(end - hour(0)) / 1h {
@@ -113,8 +126,7 @@ fn model_history(world: World, service: Service, end: Moment) -> List<Change> {
 fn model_warnings(world: World, team: Str, now: Moment) -> List<Text> {
   var lines = List<Text>()
   for incident in world.records.incidents.sorted_by(each => (each.service[..], each.id[..])) {
-    service = world.records.services.first_where(each => each.name == incident.service)
-      else panic("it's recorded")
+    service = world.service(incident.service)
     if service.team != team { continue }
 
     counted = Set.of(
@@ -142,24 +154,20 @@ fn model_warnings(world: World, team: Str, now: Moment) -> List<Text> {
   lines
 }
 
-fn model_service(world: World, name: Str) -> Service {
-  world.records.services.first_where(each => each.name == name) else panic("it's recorded")
-}
-
 fn model_is_stale(world: World, name: Str, now: Moment) -> Bool {
   end = now.round_down(1h)
-  start = end - model_service(world, name).policy.stale_after * 1h
+  start = end - world.service(name).policy.stale_after * 1h
   not world.counts.any(
     each => each.service == name and each.good + each.bad > 0 and start <= each.hour < end
   )
 }
 
 fn model_verdict(world: World, release: Release, standing: Standing, earlier: [Ruling]) -> Verdict {
-  (team, now) = (model_service(world, release.service).team, release.shipped_at)
+  (team, now) = (world.service(release.service).team, release.shipped_at)
   if standing != :frozen and not model_is_stale(world, release.service, now) { return :clear }
   if release.emergency { return :emergency }
   for task in world.records.tasks {
-    if release.task != task.id or model_service(world, task.service).team != team { continue }
+    if release.task != task.id or world.service(task.service).team != team { continue }
     if task.opened_at <= now and not (task.done_at is some(done) and done < now) {
       return :fix(task.id)
     }
@@ -183,7 +191,7 @@ fn model_rulings(world: World, now: Moment) -> List<Ruling> {
 
     var standing = Standing.normal
     for (service, history) in histories {
-      if service.team != model_service(world, release.service).team { continue }
+      if service.team != world.service(release.service).team { continue }
       own = history.last_where(change => change.at <= release.shipped_at)?.standing else :caution
       if model_has_left(service, own, release.shipped_at) { continue }
       if Int(own) > Int(standing) { standing = own }
@@ -202,11 +210,8 @@ fn services_at(world: World, now: Moment) -> List<ServiceReport> {
     .sorted_by(each => each.service.name[..])
 }
 
-// The last of these are well past the end of the counts.
-fn random_hour(seed: u64) -> Int { Int(seed % 150) }
-
 test "each service's history and spending match the model" (seed: u64) {
-  world = each(World(seed), World.slow(seed))
+  world = World.at_each_pace(seed)
   end = world.hour(each(random_hour(seed), last_hour))
   reports = services_at(world, end)
   expect reports.map(report => report.service) == world.records.services
@@ -219,9 +224,9 @@ test "each service's history and spending match the model" (seed: u64) {
 test "a team's earlier standing is the one that a report gave then" (seed: u64) {
   world = each(World(seed), World.slow(seed), World(seed).with_retirements(seed))
   catalog = world.catalog()
-  report = Report(catalog, world.hour(150))
+  report = Report(catalog, world.hour(quiet_hour))
   latest = Roster(report)
-  for at in Int(seed % 7) - 7..150 by 7 {
+  for at in Int(seed % 7) - 7..quiet_hour by 7 {
     then = Report(catalog, world.hour(at))
     for team in then.teams {
       expect latest.standing_at(team.name, then.at) == team.standing
@@ -230,7 +235,7 @@ test "a team's earlier standing is the one that a report gave then" (seed: u64) 
 }
 
 test "each team's lines end with the model's warnings, and have no others" (seed: u64) {
-  world = each(World(seed), World.slow(seed))
+  world = World.at_each_pace(seed)
   now = hour(Int(seed % 100) * world.pace + Int(seed / 100 % 100) % world.pace)
   for part in render.standings(Report(world.catalog(), now)).split_text("\nTeam ").list()[1..] {
     (team, _) = part.cut(':')
@@ -245,7 +250,7 @@ fn is_warning(line: Str) -> Bool {
 }
 
 test "the ledger has each failure once, with the model's payer" (seed: u64) {
-  world = each(World(seed), World.slow(seed))
+  world = World.at_each_pace(seed)
   now = world.hour(random_hour(seed))
   failed = world.counts.filter(each => each.bad > 0 and each.hour < now)
   expect ledger(world.catalog(), now).map(charge => (charge.count, charge.payer))
@@ -253,7 +258,7 @@ test "the ledger has each failure once, with the model's payer" (seed: u64) {
 }
 
 test "budgets and exemptions add up to the window's failures" (seed: u64) {
-  var world = each(World(seed), World.slow(seed))
+  var world = World.at_each_pace(seed)
   for edit service in world.records.services { service.policy.window_days = world.pace }
 
   for at in Int(seed % 7)..last_hour by 7 {
@@ -267,17 +272,8 @@ test "budgets and exemptions add up to the window's failures" (seed: u64) {
   }
 }
 
-// Leaves out all that was counted or decided after `now`.
-fn World.known_at(take self, now: Moment) -> World {
-  @counts.retain(each => each.hour < now)
-  for edit incident in @records.incidents { incident.findings.retain(each => each.found_at <= now) }
-  @records.exemptions.retain(each => each.granted_at <= now)
-  @records.tasks.retain(each => each.opened_at <= now)
-  self
-}
-
 test "later records and the order of the records change nothing" (seed: u64) {
-  world = each(World(seed), World.slow(seed))
+  world = World.at_each_pace(seed)
   now = world.hour(random_hour(seed))
   var other = world.known_at(now), rng = random.new(seed)
   rng.shuffle(edit other.counts)
@@ -290,14 +286,14 @@ test "later records and the order of the records change nothing" (seed: u64) {
 }
 
 test "rows with no requests change nothing, wherever they are" (seed: u64) {
-  var bare = each(World(seed), World.slow(seed))
+  var bare = World.at_each_pace(seed)
   bare.counts.retain(each => each.good + each.bad > 0)
 
   // They go in the gaps, and before and after all the other rows.
   var padded = copy bare, rng = random.new(seed)
   counted = Set.of(bare.counts.map(each => (each.service, each.hour)))
   for service in bare.records.services {
-    for at in -30..150 {
+    for at in -30..quiet_hour {
       row = count(service.name, at * bare.pace, 0, 0)
       if not counted.has((row.service, row.hour)) and rng.below(4) > 0 { padded.counts.push(row) }
     }
@@ -309,7 +305,7 @@ test "rows with no requests change nothing, wherever they are" (seed: u64) {
 }
 
 test "trimmed counts are refused just when they begin while a required task is open" (seed: u64) {
-  var world = each(World(seed), World.slow(seed))
+  var world = World.at_each_pace(seed)
   cut = world.hour(Int(seed % 100))
   world.counts.retain(each => each.hour >= cut)
 
@@ -335,7 +331,7 @@ test "trimmed counts are refused just when they begin while a required task is o
 
 // A service's first count with data stays, since its coverage is measured from there.
 test "losing the data of hours without failures never improves a standing" (seed: u64) {
-  world = each(World(seed), World.slow(seed))
+  world = World.at_each_pace(seed)
   var patchy = copy world, rng = random.new(seed), seen = Set<Text>()
   patchy.counts.retain(each => {
     if each.good + each.bad == 0 { return true }
@@ -352,8 +348,8 @@ test "losing the data of hours without failures never improves a standing" (seed
 }
 
 test "the earliest thaw comes true in the best case, and no worse future beats it" (seed: u64) {
-  whole = each(World(seed), World.slow(seed))
-  now = (10 + Int(seed % 70)) * whole.pace
+  whole = World.at_each_pace(seed)
+  now = (10 + Int(seed % recovery_hour)) * whole.pace
   var past = whole.known_at(hour(now)), rng = random.new(seed)
   for edit task in past.records.tasks {
     task.done_at = min(task.done_at else hour(now) + 1s, hour(now) + 1s)
@@ -383,54 +379,30 @@ test "the earliest thaw comes true in the best case, and no worse future beats i
 }
 
 test "each release has the model's standing and verdict" (seed: u64) {
-  whole = each(World(seed), World.slow(seed)).with_releases(seed)
+  whole = World.at_each_pace(seed).with_releases(seed)
   world = each(whole, whole.with_retirements(seed))
   now = world.hour(each(random_hour(seed), last_hour))
   expect gate.rulings(world.catalog(), now) == model_rulings(world, now)
 }
 
-// The records and counts as they stood just before a release shipped, in some other order.
-fn World.before(self, release: Release, seed: u64) -> World {
-  now = release.shipped_at
-  var past = @known_at(now), rng = random.new(seed)
-  past.counts.retain(each => each.hour + 1h <= now)
-  past.records.incidents.retain(each => each.from <= now)
-  past.records.waivers.retain(each => each.granted_at <= now)
-  past.records.releases.retain(each => (each.shipped_at, each.id[..]) < (now, release.id[..]))
-  for edit task in past.records.tasks {
-    if task.done_at is some(done) and done > now { task.done_at = none }
-  }
-
-  for edit service in past.records.services {
-    if service.retired_at is some(retired) and retired > now { service.retired_at = none }
-  }
-
-  // Nobody could name a task that wasn't opened yet.
-  for edit earlier in past.records.releases {
-    if not past.records.tasks.any(each => earlier.task == each.id) { earlier.task = none }
-  }
-
-  rng.shuffle(edit past.records.services)
-  rng.shuffle(edit past.records.releases)
-  rng.shuffle(edit past.records.waivers)
-  past
-}
-
 test "the gate gave each release its listed verdict, from what was known as it shipped" (
   seed: u64,
 ) {
-  whole = each(World(seed), World.slow(seed)).with_releases(seed)
+  whole = World.at_each_pace(seed).with_releases(seed)
   world = each(whole, whole.with_retirements(seed))
-  for Ruling { release, standing, verdict } in gate.rulings(world.catalog(), world.hour(150)) {
+  for Ruling { release, standing, verdict } in gate.rulings(
+    world.catalog(),
+    world.hour(quiet_hour),
+  ) {
     (past, now) = (world.before(release, seed), release.shipped_at)
     task = if past.records.tasks.any(each => release.task == each.id) { release.task } else { none }
     proposal = Proposal { service: release.service, at: now, task, emergency: release.emergency }
 
-    team = Report(past.catalog(), now).team(model_service(world, release.service).team)
+    team = Report(past.catalog(), now).team(world.service(release.service).team)
     var holds = List<Hold>()
     for each in team.services.sorted_by(each => each.service.name[..]) {
       thaw = each.thaw else continue
-      service = model_service(world, each.service.name)
+      service = world.service(each.service.name)
       holds.push(:frozen(Freeze {
         service: service.name,
         earliest_thaw: thaw.earliest,
@@ -446,8 +418,11 @@ test "the gate gave each release its listed verdict, from what was known as it s
 }
 
 test "marking a task done as its fix ships never makes a breach or uses a waiver" (seed: u64) {
-  world = each(World(seed), World.slow(seed)).with_releases(seed)
-  for turn, Ruling { release, verdict, .. } in gate.rulings(world.catalog(), world.hour(150)) {
+  world = World.at_each_pace(seed).with_releases(seed)
+  for turn, Ruling { release, verdict, .. } in gate.rulings(
+    world.catalog(),
+    world.hour(quiet_hour),
+  ) {
     :fix(id) = verdict else continue
     var closed = copy world
     for edit task in closed.records.tasks {
@@ -463,7 +438,7 @@ test "marking a task done as its fix ships never makes a breach or uses a waiver
 }
 
 test "a service leaves when the model's does, with the model's history" (seed: u64) {
-  world = each(World(seed), World.slow(seed)).with_retirements(seed)
+  world = World.at_each_pace(seed).with_retirements(seed)
   now = world.hour(random_hour(seed))
   var staying = List<(Service, List<Change>)>(), left = List<(Service, List<Change>)>()
   for service in world.records.services {
@@ -477,14 +452,14 @@ test "a service leaves when the model's does, with the model's history" (seed: u
 }
 
 test "retirements are refused just when a finding blames one for later failures" (seed: u64) {
-  var world = each(World(seed), World.slow(seed)), rng = random.new(seed)
+  var world = World.at_each_pace(seed), rng = random.new(seed)
 
   // Trying every hour reaches both ends of each incident, and each side of each failure.
   position = rng.below(3)
   for at in 0..=last_hour {
     world.records.services[position].retired_at = world.hour(at)
     guilty = world.records.incidents.filter(
-      incident => incident.findings.any(finding => world.blames_retired(incident, finding))
+      incident => incident.findings.any(finding => model_blames_retired(world, incident, finding))
     )
 
     _ = world.catalog() catch problem {
@@ -498,14 +473,8 @@ test "retirements are refused just when a finding blames one for later failures"
   }
 }
 
-// The same world, had the service at this position never been retired.
-fn World.keeping(take self, position: Int) -> World {
-  @records.services[position].retired_at = none
-  self
-}
-
 test "retiring a service changes no answer for an earlier time" (seed: u64) {
-  world = each(World(seed), World.slow(seed)).with_releases(seed).with_retirements(seed)
+  world = World.at_each_pace(seed).with_releases(seed).with_retirements(seed)
   for position, service in world.records.services {
     retired_at = service.retired_at else continue
     (retired, kept) = (world.catalog(), world.keeping(position).catalog())
@@ -532,7 +501,7 @@ fn printed_warnings(world: World, now: Moment) -> List<Text> {
 }
 
 test "retiring a service changes no charge, no warning and no other service" (seed: u64) {
-  world = each(World(seed), World.slow(seed)).with_retirements(seed)
+  world = World.at_each_pace(seed).with_retirements(seed)
   now = world.hour(random_hour(seed))
   for position, service in world.records.services {
     if service.retired_at is none { continue }
@@ -575,14 +544,14 @@ test "the random worlds reach the cases that matter" {
   var thaws = 0, held_by_tasks = 0, moved = 0, exempt = 0
   for seed in 0..50 {
     world = World(u64(seed))
-    for report in services_at(world, hour(70)) {
+    for report in services_at(world, hour(recovery_hour)) {
       thaws += report.history[..max(report.history.size - 1, 0)].count(
         each => each.standing == :frozen
       )
       if report.thaw is some(thaw) and thaw.obstacles == [:tasks] { held_by_tasks += 1 }
     }
 
-    for charge in ledger(world.catalog(), hour(70)) {
+    for charge in ledger(world.catalog(), hour(recovery_hour)) {
       match charge.payer {
         :budget(name) => if name != charge.count.service { moved += 1 }
         :exemption(_) => exempt += 1
@@ -597,7 +566,7 @@ test "the slow worlds reach long windows, and charges that move after weeks" {
   var thaws = 0, moved_late = 0
   for seed in 0..50 {
     world = World.slow(u64(seed))
-    for report in services_at(world, world.hour(70)) {
+    for report in services_at(world, world.hour(recovery_hour)) {
       if report.service.policy.window_days > 28 and report.standing != :frozen {
         thaws += report.history.count(each => each.standing == :frozen)
       }

@@ -3,11 +3,16 @@ import random { Rng }
 import ./budget { Policy, Target, Threshold }
 import ./catalog { Catalog }
 import ./helpers { count, hour }
+import ./model { model_blames_retired }
 import ./records {
   Count, Exemption, Finding, Hour, Incident, Records, Release, Service, Task, Waiver,
 }
 
+// Most failures have left a one-day window by `recovery_hour`, the counts end at `last_hour`, and
+// by `quiet_hour` they're all out of every window.
+pub const recovery_hour = 70
 pub const last_hour = 90
+pub const quiet_hour = 150
 
 const names: List<Text> = ["api", "db", "web"]
 const targets: List<Target> = [80, 90, 97.5]
@@ -20,6 +25,15 @@ pub data World { records: Records, counts: List<Count>, pace: Int = 1 }
 pub fn World.hour(self, number: Int) -> Hour { hour(number * @pace) }
 
 pub fn World.catalog(self) -> Catalog { Catalog(@records, @counts) }
+
+pub fn World.service(self, name: Str) -> Service {
+  @records.services.first_where(each => each.name == name) else panic("it's recorded")
+}
+
+pub fn random_hour(seed: u64) -> Int { Int(seed % quiet_hour) }
+
+// A test that calls this runs twice, with a usual world and with a slow one.
+pub fn World.at_each_pace(seed: u64) -> World { each(World(seed), World.slow(seed)) }
 
 pub fn World.new(seed: u64) -> World {
   var rng = random.new(seed), counts = List<Count>()
@@ -117,24 +131,54 @@ pub fn World.with_retirements(take self, seed: u64) -> World {
 
   @records.incidents = @records.incidents.map(incident => Incident {
     ..incident,
-    findings: incident.findings.filter(finding => not @blames_retired(incident, finding)),
+    findings: incident.findings.filter(
+      finding => not model_blames_retired(self, incident, finding)
+    ),
   })
 
   self
 }
 
-// Whether a finding blames another service for failures from its `retired_at` on.
-pub fn World.blames_retired(self, incident: Incident, finding: Finding) -> Bool {
-  blamed =
-    @records.services.first_where(each => each.name == finding.at_fault) else panic("it's recorded")
-  retired_at = blamed.retired_at else return false
-  blamed.name != incident.service and @counts.any(each => {
-    each.service == incident.service
-      and each.bad > 0
-      and each.hour >= retired_at
-      and each.hour >= incident.from
-      and not (incident.until is some(until) and each.hour >= until)
-  })
+// Leaves out all that was counted or decided after `now`.
+pub fn World.known_at(take self, now: Moment) -> World {
+  @counts.retain(each => each.hour < now)
+  for edit incident in @records.incidents { incident.findings.retain(each => each.found_at <= now) }
+  @records.exemptions.retain(each => each.granted_at <= now)
+  @records.tasks.retain(each => each.opened_at <= now)
+  self
+}
+
+// The records and counts as they stood just before a release shipped, in some other order.
+pub fn World.before(self, release: Release, seed: u64) -> World {
+  now = release.shipped_at
+  var past = @known_at(now), rng = random.new(seed)
+  past.counts.retain(each => each.hour + 1h <= now)
+  past.records.incidents.retain(each => each.from <= now)
+  past.records.waivers.retain(each => each.granted_at <= now)
+  past.records.releases.retain(each => (each.shipped_at, each.id[..]) < (now, release.id[..]))
+  for edit task in past.records.tasks {
+    if task.done_at is some(done) and done > now { task.done_at = none }
+  }
+
+  for edit service in past.records.services {
+    if service.retired_at is some(retired) and retired > now { service.retired_at = none }
+  }
+
+  // Nobody could name a task that wasn't opened yet.
+  for edit earlier in past.records.releases {
+    if not past.records.tasks.any(each => earlier.task == each.id) { earlier.task = none }
+  }
+
+  rng.shuffle(edit past.records.services)
+  rng.shuffle(edit past.records.releases)
+  rng.shuffle(edit past.records.waivers)
+  past
+}
+
+// The same world, had the service at this position never been retired.
+pub fn World.keeping(take self, position: Int) -> World {
+  @records.services[position].retired_at = none
+  self
 }
 
 fn slowed(at: Moment, pace: Int) -> Moment { hour(0) + (at - hour(0)) * pace }
