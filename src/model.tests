@@ -4,16 +4,15 @@ import random
 import ./budget { Usage }
 import ./charges { Payer, ledger }
 import ./gate { Decision, Freeze, Hold, Proposal, Ruling, Verdict }
-import ./helpers { count, hour }
+import ./helpers { hour }
 import ./records { Count, Finding, Incident, Release, Service, format_time }
 import ./render
 import ./replay { Change }
-import ./report { Report, ServiceReport }
-import ./roster { Roster }
+import ./report { Report }
 import ./standing { Standing }
-import ./worlds { World, last_hour, quiet_hour, random_hour, recovery_hour }
+import ./worlds { World, last_hour, quiet_hour, random_hour, services_at }
 
-fn model_payer(world: World, failed: Count, now: Moment) -> Payer {
+pub fn model_payer(world: World, failed: Count, now: Moment) -> Payer {
   var latest: Finding? = none
   for incident in world.records.incidents {
     if incident.service != failed.service or failed.hour < incident.from { continue }
@@ -154,7 +153,7 @@ fn model_warnings(world: World, team: Str, now: Moment) -> List<Text> {
   lines
 }
 
-fn model_is_stale(world: World, name: Str, now: Moment) -> Bool {
+pub fn model_is_stale(world: World, name: Str, now: Moment) -> Bool {
   end = now.round_down(1h)
   start = end - world.service(name).policy.stale_after * 1h
   not world.counts.any(
@@ -204,10 +203,8 @@ fn model_rulings(world: World, now: Moment) -> List<Ruling> {
   rulings
 }
 
-fn services_at(world: World, now: Moment) -> List<ServiceReport> {
-  Report(world.catalog(), now).teams
-    .flat_map(team => team.services)
-    .sorted_by(each => each.service.name[..])
+pub fn is_warning(line: Str) -> Bool {
+  line.contains(" has no data ") or line.contains(" open since ")
 }
 
 test "each service's history and spending match the model" (seed: u64) {
@@ -218,19 +215,6 @@ test "each service's history and spending match the model" (seed: u64) {
   for report in reports {
     expect report.history == model_history(world, report.service, end)
     expect report.usage == model_usage(world, report.service, end)
-  }
-}
-
-test "a team's earlier standing is the one that a report gave then" (seed: u64) {
-  world = each(World(seed), World.slow(seed), World(seed).with_retirements(seed))
-  catalog = world.catalog()
-  report = Report(catalog, world.hour(quiet_hour))
-  latest = Roster(report)
-  for at in Int(seed % 7) - 7..quiet_hour by 7 {
-    then = Report(catalog, world.hour(at))
-    for team in then.teams {
-      expect latest.standing_at(team.name, then.at) == team.standing
-    }
   }
 }
 
@@ -245,137 +229,12 @@ test "each team's lines end with the model's warnings, and have no others" (seed
   }
 }
 
-fn is_warning(line: Str) -> Bool {
-  line.contains(" has no data ") or line.contains(" open since ")
-}
-
 test "the ledger has each failure once, with the model's payer" (seed: u64) {
   world = World.at_each_pace(seed)
   now = world.hour(random_hour(seed))
   failed = world.counts.filter(each => each.bad > 0 and each.hour < now)
   expect ledger(world.catalog(), now).map(charge => (charge.count, charge.payer))
     == failed.map(each => (each, model_payer(world, each, now)))
-}
-
-test "budgets and exemptions add up to the window's failures" (seed: u64) {
-  var world = World.at_each_pace(seed)
-  for edit service in world.records.services { service.policy.window_days = world.pace }
-
-  for at in Int(seed % 7)..last_hour by 7 {
-    (start, now) = (world.hour(at - 24), world.hour(at))
-    spent = services_at(world, now).sum(report => Int(report.usage.spent))
-    exempt = ledger(world.catalog(), now)
-      .filter(charge => charge.payer is :exemption(_) and charge.count.hour >= start)
-      .sum(charge => charge.count.bad)
-    failed = world.counts.filter(each => start <= each.hour < now).sum(each => each.bad)
-    expect spent + exempt == failed
-  }
-}
-
-test "later records and the order of the records change nothing" (seed: u64) {
-  world = World.at_each_pace(seed)
-  now = world.hour(random_hour(seed))
-  var other = world.known_at(now), rng = random.new(seed)
-  rng.shuffle(edit other.counts)
-  rng.shuffle(edit other.records.services)
-  rng.shuffle(edit other.records.incidents)
-  rng.shuffle(edit other.records.exemptions)
-  rng.shuffle(edit other.records.tasks)
-  expect Report(other.catalog(), now) == Report(world.catalog(), now)
-  expect ledger(other.catalog(), now) == ledger(world.catalog(), now)
-}
-
-test "rows with no requests change nothing, wherever they are" (seed: u64) {
-  var bare = World.at_each_pace(seed)
-  bare.counts.retain(each => each.good + each.bad > 0)
-
-  // They go in the gaps, and before and after all the other rows.
-  var padded = copy bare, rng = random.new(seed)
-  counted = Set.of(bare.counts.map(each => (each.service, each.hour)))
-  for service in bare.records.services {
-    for at in -30..quiet_hour {
-      row = count(service.name, at * bare.pace, 0, 0)
-      if not counted.has((row.service, row.hour)) and rng.below(4) > 0 { padded.counts.push(row) }
-    }
-  }
-
-  now = bare.hour(random_hour(seed))
-  expect Report(padded.catalog(), now) == Report(bare.catalog(), now)
-  expect ledger(padded.catalog(), now) == ledger(bare.catalog(), now)
-}
-
-test "trimmed counts are refused just when they begin while a required task is open" (seed: u64) {
-  var world = World.at_each_pace(seed)
-  cut = world.hour(Int(seed % 100))
-  world.counts.retain(each => each.hour >= cut)
-
-  hours = world.counts.filter(each => each.good + each.bad > 0).map(each => each.hour)
-  start = hours.min() else {
-    expect world.catalog().accounts.size == 3
-    return
-  }
-
-  open = world.records.tasks.filter(task => {
-    task.required and task.opened_at < start and not (task.done_at is some(done) and done <= start)
-  })
-
-  _ = world.catalog() catch problem {
-    message = problem.message()
-    expect message.contains(format_time(start))
-      and open.any(task => message.contains(" {task.id} "))
-    return
-  }
-
-  expect open.is_empty()
-}
-
-// A service's first count with data stays, since its coverage is measured from there.
-test "losing the data of hours without failures never improves a standing" (seed: u64) {
-  world = World.at_each_pace(seed)
-  var patchy = copy world, rng = random.new(seed), seen = Set<Text>()
-  patchy.counts.retain(each => {
-    if each.good + each.bad == 0 { return true }
-    is_first = not seen.has(each.service)
-    seen.add(each.service)
-    is_first or each.bad > 0 or rng.below(8) > 0
-  })
-
-  now = world.hour(random_hour(seed))
-  whole = services_at(world, now)
-  for at, report in services_at(patchy, now) {
-    expect report.standing.severity >= whole[at].standing.severity
-  }
-}
-
-test "the earliest thaw comes true in the best case, and no worse future beats it" (seed: u64) {
-  whole = World.at_each_pace(seed)
-  now = (10 + Int(seed % recovery_hour)) * whole.pace
-  var past = whole.known_at(hour(now)), rng = random.new(seed)
-  for edit task in past.records.tasks {
-    task.done_at = min(task.done_at else hour(now) + 1s, hour(now) + 1s)
-  }
-
-  for at, report in services_at(past, hour(now)) {
-    thaw = report.thaw else continue
-    start = hour(now) - report.service.policy.window_days * 24h
-    recent = past.counts.filter(each => each.service == report.service.name and each.hour >= start)
-    expect thaw.hourly_good == max(recent.map(each => each.good).max() else 0, 1)
-
-    var best = copy past, worse = copy past
-    for future in now..now + 48 * whole.pace {
-      best.counts.push(count(report.service.name, future, thaw.hourly_good, 0))
-      if rng.below(10) > 0 {
-        good = thaw.hourly_good - rng.below(thaw.hourly_good / 4 + 1)
-        worse.counts.push(count(report.service.name, future, good, rng.below(2)))
-      }
-    }
-
-    expect services_at(best, thaw.earliest)[at].standing != :frozen
-    for world in [best, worse] {
-      changes = services_at(world, thaw.earliest - 1h)[at].history
-      expect changes == report.history
-    }
-  }
 }
 
 test "each release has the model's standing and verdict" (seed: u64) {
@@ -417,26 +276,6 @@ test "the gate gave each release its listed verdict, from what was known as it s
   }
 }
 
-test "marking a task done as its fix ships never makes a breach or uses a waiver" (seed: u64) {
-  world = World.at_each_pace(seed).with_releases(seed)
-  for turn, Ruling { release, verdict, .. } in gate.rulings(
-    world.catalog(),
-    world.hour(quiet_hour),
-  ) {
-    :fix(id) = verdict else continue
-    var closed = copy world
-    for edit task in closed.records.tasks {
-      if task.id == id { task.done_at = release.shipped_at }
-    }
-
-    // On the hour, finishing the task may lift the freeze.
-    ruling = gate.rulings(closed.catalog(), release.shipped_at)[turn]
-    is_held =
-      ruling.standing == :frozen or model_is_stale(world, release.service, release.shipped_at)
-    expect ruling.verdict == if is_held { verdict } else { :clear }
-  }
-}
-
 test "a service leaves when the model's does, with the model's history" (seed: u64) {
   world = World.at_each_pace(seed).with_retirements(seed)
   now = world.hour(random_hour(seed))
@@ -471,114 +310,4 @@ test "retirements are refused just when a finding blames one for later failures"
 
     expect guilty.is_empty()
   }
-}
-
-test "retiring a service changes no answer for an earlier time" (seed: u64) {
-  world = World.at_each_pace(seed).with_releases(seed).with_retirements(seed)
-  for position, service in world.records.services {
-    retired_at = service.retired_at else continue
-    (retired, kept) = (world.catalog(), world.keeping(position).catalog())
-    for now in [retired_at - 1us, retired_at - (1 + Int(seed % 40)) * 1h] {
-      expect render.standings(Report(retired, now)) == render.standings(Report(kept, now))
-      expect render.history(Report(retired, now)) == render.history(Report(kept, now))
-      expect gate.rulings(retired, now) == gate.rulings(kept, now)
-      for each in world.records.services {
-        proposal = Proposal { service: each.name, at: now }
-        if each.retired_at is some(earlier) and earlier <= now {
-          expect gate.decide(retired, proposal) fails gate.Retired { .. }
-          expect gate.decide(kept, proposal) fails gate.Retired { .. }
-        } else {
-          expect gate.decide(retired, proposal) == gate.decide(kept, proposal)
-        }
-      }
-    }
-  }
-}
-
-fn printed_warnings(world: World, now: Moment) -> List<Text> {
-  text = render.standings(Report(world.catalog(), now))
-  text.lines().filter(line => is_warning(line)).map(line => "{line}").sorted()
-}
-
-test "retiring a service changes no charge, no warning and no other service" (seed: u64) {
-  world = World.at_each_pace(seed).with_retirements(seed)
-  now = world.hour(random_hour(seed))
-  for position, service in world.records.services {
-    if service.retired_at is none { continue }
-    kept = world.keeping(position)
-    expect ledger(world.catalog(), now) == ledger(kept.catalog(), now)
-    expect printed_warnings(world, now) == printed_warnings(kept, now)
-    expect services_at(world, now).filter(each => each.service.name != service.name)
-      == services_at(kept, now).filter(each => each.service.name != service.name)
-  }
-}
-
-test "the random retirements reach services that leave on time, leave late and stay frozen" {
-  var on_time = 0, late = 0, staying = 0
-  for seed in 0..50 {
-    world = World(u64(seed)).with_retirements(u64(seed))
-    for each in Report(world.catalog(), hour(last_hour)).retirements {
-      if each.service.retired_at == each.left_at { on_time += 1 } else { late += 1 }
-    }
-
-    staying += services_at(world, hour(last_hour))
-      .count(each => each.service.is_retired(hour(last_hour)))
-  }
-
-  expect on_time >= 10 and late >= 10 and staying >= 10
-}
-
-test "the random releases reach every verdict" {
-  rulings = List
-    .filled_by(50, seed => World(u64(seed)).with_releases(u64(seed)))
-    .flat_map(world => gate.rulings(world.catalog(), hour(last_hour)))
-  expect rulings.count(each => each.verdict is :clear and each.standing == :caution) >= 20
-  expect rulings.count(each => each.verdict is :emergency) >= 20
-  expect rulings.count(each => each.verdict is :fix(_)) >= 20
-  expect rulings.count(each => each.verdict is :waived(_)) >= 20
-  expect rulings.count(each => each.verdict is :blocked and each.standing == :frozen) >= 20
-  expect rulings.count(each => each.verdict is :blocked and each.standing != :frozen) >= 5
-}
-
-test "the random worlds reach the cases that matter" {
-  var thaws = 0, held_by_tasks = 0, moved = 0, exempt = 0
-  for seed in 0..50 {
-    world = World(u64(seed))
-    for report in services_at(world, hour(recovery_hour)) {
-      thaws += report.history[..max(report.history.size - 1, 0)].count(
-        each => each.standing == :frozen
-      )
-      if report.thaw is some(thaw) and thaw.obstacles == [:tasks] { held_by_tasks += 1 }
-    }
-
-    for charge in ledger(world.catalog(), hour(recovery_hour)) {
-      match charge.payer {
-        :budget(name) => if name != charge.count.service { moved += 1 }
-        :exemption(_) => exempt += 1
-      }
-    }
-  }
-
-  expect thaws >= 30 and held_by_tasks >= 3 and moved >= 20 and exempt >= 20
-}
-
-test "the slow worlds reach long windows, and charges that move after weeks" {
-  var thaws = 0, moved_late = 0
-  for seed in 0..50 {
-    world = World.slow(u64(seed))
-    for report in services_at(world, world.hour(recovery_hour)) {
-      if report.service.policy.window_days > 28 and report.standing != :frozen {
-        thaws += report.history.count(each => each.standing == :frozen)
-      }
-    }
-
-    if world.pace <= 21 { continue }
-    moved_late += world.counts.count(each => {
-      each.bad > 0
-        and model_payer(world, each, each.hour + 7 * 24h)
-          != model_payer(world, each, each.hour + 21 * 24h)
-    })
-  }
-
-  expect thaws >= 10 and moved_late >= 10
 }

@@ -1,12 +1,16 @@
-// Random records for three services over a few days, crowded enough that they often overlap.
+// Random records for three services over a few days, crowded enough that they often overlap. The
+// tests here check that they reach the cases that model.tests and properties.tests are after.
 import random { Rng }
 import ./budget { Policy, Target, Threshold }
 import ./catalog { Catalog }
+import ./charges { ledger }
+import ./gate
 import ./helpers { count, hour }
-import ./model { model_blames_retired }
+import ./model { model_blames_retired, model_payer }
 import ./records {
   Count, Exemption, Finding, Hour, Incident, Records, Release, Service, Task, Waiver,
 }
+import ./report { Report, ServiceReport }
 
 // Most failures have left a one-day window by `recovery_hour`, the counts end at `last_hour`, and
 // by `quiet_hour` they're all out of every window.
@@ -181,6 +185,13 @@ pub fn World.keeping(take self, position: Int) -> World {
   self
 }
 
+// The remaining services' reports, in order of name.
+pub fn services_at(world: World, now: Moment) -> List<ServiceReport> {
+  Report(world.catalog(), now).teams
+    .flat_map(team => team.services)
+    .sorted_by(each => each.service.name[..])
+}
+
 fn slowed(at: Moment, pace: Int) -> Moment { hour(0) + (at - hour(0)) * pace }
 
 fn pick<T: Copy>(edit rng: Rng, choices: [T]) -> T { choices[rng.below(choices.size)] }
@@ -250,4 +261,74 @@ fn random_task(edit rng: Rng, number: Int) -> Task {
     opened_at,
     done_at: if rng.below(6) == 0 { none } else { later(edit rng, opened_at) },
   }
+}
+
+test "the random worlds reach the cases that matter" {
+  var thaws = 0, held_by_tasks = 0, moved = 0, exempt = 0
+  for seed in 0..50 {
+    world = World(u64(seed))
+    for report in services_at(world, hour(recovery_hour)) {
+      thaws += report.history[..max(report.history.size - 1, 0)].count(
+        each => each.standing == :frozen
+      )
+      if report.thaw is some(thaw) and thaw.obstacles == [:tasks] { held_by_tasks += 1 }
+    }
+
+    for charge in ledger(world.catalog(), hour(recovery_hour)) {
+      match charge.payer {
+        :budget(name) => if name != charge.count.service { moved += 1 }
+        :exemption(_) => exempt += 1
+      }
+    }
+  }
+
+  expect thaws >= 30 and held_by_tasks >= 3 and moved >= 20 and exempt >= 20
+}
+
+test "the slow worlds reach long windows, and charges that move after weeks" {
+  var thaws = 0, moved_late = 0
+  for seed in 0..50 {
+    world = World.slow(u64(seed))
+    for report in services_at(world, world.hour(recovery_hour)) {
+      if report.service.policy.window_days > 28 and report.standing != :frozen {
+        thaws += report.history.count(each => each.standing == :frozen)
+      }
+    }
+
+    if world.pace <= 21 { continue }
+    moved_late += world.counts.count(each => {
+      each.bad > 0
+        and model_payer(world, each, each.hour + 7 * 24h)
+          != model_payer(world, each, each.hour + 21 * 24h)
+    })
+  }
+
+  expect thaws >= 10 and moved_late >= 10
+}
+
+test "the random releases reach every verdict" {
+  rulings = List
+    .filled_by(50, seed => World(u64(seed)).with_releases(u64(seed)))
+    .flat_map(world => gate.rulings(world.catalog(), hour(last_hour)))
+  expect rulings.count(each => each.verdict is :clear and each.standing == :caution) >= 20
+  expect rulings.count(each => each.verdict is :emergency) >= 20
+  expect rulings.count(each => each.verdict is :fix(_)) >= 20
+  expect rulings.count(each => each.verdict is :waived(_)) >= 20
+  expect rulings.count(each => each.verdict is :blocked and each.standing == :frozen) >= 20
+  expect rulings.count(each => each.verdict is :blocked and each.standing != :frozen) >= 5
+}
+
+test "the random retirements reach services that leave on time, leave late and stay frozen" {
+  var on_time = 0, late = 0, staying = 0
+  for seed in 0..50 {
+    world = World(u64(seed)).with_retirements(u64(seed))
+    for each in Report(world.catalog(), hour(last_hour)).retirements {
+      if each.service.retired_at == each.left_at { on_time += 1 } else { late += 1 }
+    }
+
+    staying += services_at(world, hour(last_hour))
+      .count(each => each.service.is_retired(hour(last_hour)))
+  }
+
+  expect on_time >= 10 and late >= 10 and staying >= 10
 }
