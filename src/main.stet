@@ -48,29 +48,32 @@ GateInputs is cli.Cli {
 type InvalidInput { message: Text }
 type Output { text: Text, exit_code: u8 }
 
-fn Inputs.load(self) -> Catalog {
-  records_text = io.read_text(@records.path())
-  counts_text = io.read_text(@counts.path())
+fn load(records_file: cli.File, counts_file: cli.File) -> Catalog {
+  records_text = io.read_text(records_file.path())
+  counts_text = io.read_text(counts_file.path())
   parsed = records.parse_records(records_text) catch e {
-    fail InvalidInput { message: "{@records.text()}: {e}" }
+    fail InvalidInput { message: "{records_file.text()}: {e}" }
   }
 
   counts = records.parse_counts(counts_text) catch e {
-    fail InvalidInput { message: "{@counts.text()}: {e}" }
+    fail InvalidInput { message: "{counts_file.text()}: {e}" }
   }
 
   Catalog(parsed, counts) catch problem { fail InvalidInput { message: problem.message() } }
 }
 
 // The default is the clock and not the last count, so that stale counts show up as missing data.
-fn Inputs.now(self) -> Moment { @at?.moment() else Clock.now() }
+fn time_or_now(at: time.Timestamp?) -> Moment { at?.moment() else Clock.now() }
+
+fn Inputs.catalog(self) -> Catalog { load(@records, @counts) }
+fn Inputs.now(self) -> Moment { time_or_now(@at) }
 
 fn run(command: Command) -> Output {
   text = match command {
-    :standing(inputs) => render.standings(Report(inputs.load(), inputs.now()))
-    :history(inputs) => render.history(Report(inputs.load(), inputs.now()))
-    :charges(inputs) => render.ledger(charges.ledger(inputs.load(), inputs.now()))
-    :releases(inputs) => render.releases(gate.rulings(inputs.load(), inputs.now()))
+    :standing(inputs) => render.standings(Report(inputs.catalog(), inputs.now()))
+    :history(inputs) => render.history(Report(inputs.catalog(), inputs.now()))
+    :charges(inputs) => render.ledger(charges.ledger(inputs.catalog(), inputs.now()))
+    :releases(inputs) => render.releases(gate.rulings(inputs.catalog(), inputs.now()))
     :gate(inputs) => return run_gate(inputs)
   }
 
@@ -79,8 +82,8 @@ fn run(command: Command) -> Output {
 
 fn run_gate(inputs: GateInputs) -> Output {
   GateInputs { records, counts, service, task, emergency, at } = inputs
-  common = Inputs { records, counts, at }
-  decision = gate.decide(common.load(), Proposal { service, at: common.now(), task, emergency })
+  catalog = load(records, counts)
+  decision = gate.decide(catalog, Proposal { service, at: time_or_now(at), task, emergency })
   Output {
     text: render.decision(decision),
     exit_code: if decision.verdict is :blocked { 4 } else { 0 },

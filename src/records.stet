@@ -114,14 +114,11 @@ pub fn Period.overlaps(self, other: Period) -> Bool { @covers(other.from) or oth
 
 pub fn Exemption.covers(self, hour: Moment) -> Bool { @from <= hour < @until }
 
+// This stops just before `done_at`, so that a freeze can lift then.
 pub fn Task.holds_freeze(self, now: Moment) -> Bool {
   claim result == (@required and @opened_at <= now and not (@done_at is some(done) and done <= now))
 
-  @required and @is_open(now)
-}
-
-pub fn Task.is_open(self, now: Moment) -> Bool {
-  @opened_at <= now and now < (@done_at else return true)
+  @required and @opened_at <= now and now < (@done_at else return true)
 }
 
 // This includes `done_at`, since a deploy may close the task that it's for.
