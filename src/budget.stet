@@ -37,6 +37,15 @@ pub data Usage {
   has_latest_hour: Bool = false,
 }
 
+pub fn Policy.window_hours(self) -> Int {
+  claim result * 1h == @window_length()
+
+  @window_days * 24
+}
+
+// For claims, which don't take the window's size from the code.
+pub spec fn Policy.window_length(self) -> Duration { @window_days * 24h }
+
 // The allowance, in millionths of a request. Failures that are charged elsewhere aren't among the
 // requests, since they would earn allowance as if they had succeeded.
 pub fn Policy.allowance_millionths(self, usage: Usage) -> i128 {

@@ -33,8 +33,10 @@ pub fn model_payer(world: World, failed: Count, now: Moment) -> Payer {
   :exemption(first.id)
 }
 
+pub fn model_window_hours(service: Service) -> Int { service.policy.window_days * 24 }
+
 fn model_usage(world: World, service: Service, now: Moment) -> Usage {
-  start = now - service.policy.window_days * 24h
+  start = now - model_window_hours(service) * 1h
   var usage = Usage {}
   for each in world.counts {
     if each.hour >= now or each.good + each.bad == 0 { continue }
@@ -134,7 +136,7 @@ fn model_warnings(world: World, team: Str, now: Moment) -> List<Text> {
         .map(each => each.hour)
     )
     var missing = 0
-    for age in 1..=service.policy.window_days * 24 {
+    for age in 1..=model_window_hours(service) {
       at = now - age * 1h
       if at < incident.from or (incident.until is some(until) and at >= until) { continue }
       if not counted.has(at) { missing += 1 }

@@ -5,7 +5,7 @@ import random
 import ./charges { ledger }
 import ./gate { Proposal, Ruling }
 import ./helpers { count, hour }
-import ./model { is_warning, model_is_stale }
+import ./model { is_warning, model_is_stale, model_window_hours }
 import ./records { format_time }
 import ./render
 import ./report { Report }
@@ -130,7 +130,7 @@ test "the earliest thaw comes true in the best case, and no worse future beats i
 
   for at, report in services_at(past, hour(now)) {
     thaw = report.thaw else continue
-    start = hour(now) - report.service.policy.window_days * 24h
+    start = hour(now) - model_window_hours(report.service) * 1h
     recent = past.counts.filter(each => each.service == report.service.name and each.hour >= start)
     expect thaw.hourly_good == max(recent.map(each => each.good).max() else 0, 1)
 

@@ -205,7 +205,7 @@ fn warning_lines(services: [Member]) -> List<Text> {
 }
 
 fn coverage_step(policy: Policy, usage: Usage) -> Text {
-  is_new = usage.hours_watched < policy.window_days * 24
+  is_new = usage.hours_watched < policy.window_hours()
   start = if is_new { ", from its first count on" } else { "" }
   "have counts for {policy.min_coverage}% of its window's hours{start}"
 }

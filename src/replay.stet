@@ -36,7 +36,7 @@ pub spec fn is_earned_thaw(policy: Policy, tasks: [Task], change: Change) -> Boo
 
 // Whether these are the figures of a service's window that ends at `end`.
 pub spec fn is_true_usage(usage: Usage, account: Account, postings: [Posting], end: Hour) -> Bool {
-  span = Span { end, length: account.service.policy.window_days * 24h }
+  span = Span { end, length: account.service.policy.window_length() }
   matches_counts(usage, account.counts, span) and usage.spent == posted(postings, span)
 }
 
@@ -97,7 +97,7 @@ pub fn replay(account: Account, postings: [Posting], end: Hour) -> Track {
   }
 
   policy = account.service.policy
-  var track = Track { policy, tasks: account.tasks, window: Window(policy.window_days) }
+  var track = Track { policy, tasks: account.tasks, window: Window(policy.window_hours()) }
   var pending = Pending { counts: account.counts, postings }
   var next = pending.next_hour()
 

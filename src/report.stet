@@ -41,7 +41,7 @@ pub data Retirement {
 
 // Whether the counts and the ledger give these figures, for the window that ends at `end`.
 pub spec fn is_on_record(usage: Usage, catalog: Catalog, account: Account, end: Hour) -> Bool {
-  span = Span { end, length: account.service.policy.window_days * 24h }
+  span = Span { end, length: account.service.policy.window_length() }
   matches_counts(usage, account.counts, span)
     and usage.spent == owed(catalog, account.service.name, span)
 }

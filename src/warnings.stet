@@ -23,7 +23,7 @@ pub spec fn is_counted(counts: [Count], at: Hour, age: Int) -> Bool {
 }
 
 pub spec fn gaps(incident: Incident, account: Account, at: Hour) -> Int {
-  range_list(1, account.service.policy.window_days * 24 + 1)
+  range_list(1, account.service.policy.window_length() / 1h + 1)
     .count(age => is_gap(incident, account.counts, at, age))
 }
 
@@ -71,12 +71,12 @@ fn hours_without_data(incident: Incident, account: Account, at: Hour) -> Size {
   claim result == gaps(incident, account, at)
 
   // The incident's part of the window starts and ends this many hours before `at`.
-  start = min((at - incident.from) / 1h, account.service.policy.window_days * 24)
+  start = min((at - incident.from) / 1h, account.service.policy.window_hours())
   end = if incident.until is some(until) { max((at - until) / 1h, 0) } else { 0 }
   if start <= end { return 0 }
 
   counted = older_than(end, account, at) - older_than(start, account, at)
-  proof gaps_between(incident, account, at, start, end, account.service.policy.window_days * 24)
+  proof gaps_between(incident, account, at, start, end, account.service.policy.window_hours())
   start - end - counted
 }
 

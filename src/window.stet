@@ -1,5 +1,5 @@
 // The rolling window of one service's budget.
-import ./budget { Days, Requests, Tally, Usage }
+import ./budget { Requests, Tally, Usage }
 
 // One hour. A failure stays in the hour when it happened, whichever budget pays for it.
 pub data Slot { good: Tally? = none, spent: Requests = 0 }
@@ -26,10 +26,11 @@ pub spec fn Window.data_in(self, hours: Int) -> Int {
   @latest(hours).count(slot => slot.good is not none)
 }
 
-pub fn Window.new(days: Days) -> Window {
-  claim result.slots.size == days * 24 and result.usage == Usage {}
+pub fn Window.new(hours: Int) -> Window {
+  proved require hours > 0
+  claim result.slots.size == hours and result.usage == Usage {}
 
-  Window { slots: Deque.of(List.filled(days * 24, Slot {})), usage: Usage {} }
+  Window { slots: Deque.of(List.filled(hours, Slot {})), usage: Usage {} }
 }
 
 // Drops the oldest hour and adds a new one, for which `good` is none if it has no data.

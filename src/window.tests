@@ -1,5 +1,5 @@
 test "an hour stays for the length of the window" {
-  var window = Window(1)
+  var window = Window(24)
   window.advance(90)
   window.charge(0, 10)
   for _ in 0..23 { window.advance(none) }
@@ -11,7 +11,7 @@ test "an hour stays for the length of the window" {
 }
 
 test "hours before the first count aren't watched, and one with no good requests is data" {
-  var window = Window(1)
+  var window = Window(24)
   hours: List<Tally?> = [none, none, 0, none, 5]
   for good in hours { window.advance(good) }
   expect window.usage
@@ -19,7 +19,7 @@ test "hours before the first count aren't watched, and one with no good requests
 }
 
 test "a late charge leaves with the hour that it's for" {
-  var window = Window(1)
+  var window = Window(24)
   window.charge(24, 100)
   window.charge(23, 7)
   window.charge(3, 5)

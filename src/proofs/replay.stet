@@ -13,7 +13,7 @@ spec fn last_hours(hours: Int, end: Hour) -> Span {
 // The window is right at `clock`, and so is each shorter one, which is what will remain of it
 // later.
 spec fn shows(window: Window, account: Account, postings: [Posting], clock: Hour) -> Bool {
-  window.slots.size == account.service.policy.window_days * 24
+  window.slots.size == account.service.policy.window_hours()
     and window.usage.hours_watched
       == watched_hours(account.counts, last_hours(window.slots.size, clock))
     and window.usage.has_latest_hour == account.counts.any(count => clock - count.hour == 1h)
@@ -95,7 +95,7 @@ spec fn arrives(
 }
 
 proof fn at_start(window: Window, pending: Pending, account: Account, postings: [Posting]) {
-  require window.slots.size == account.service.policy.window_days * 24, window.usage == Usage {}
+  require window.slots.size == account.service.policy.window_hours(), window.usage == Usage {}
   require pending.counts == account.counts, pending.postings == postings
   claim shows(window, account, postings, first_hour)
   claim pending.is_after(account, postings, first_hour) and pending.is_idle_until(first_hour)
