@@ -41,20 +41,17 @@
 
 ### Retirement
 - A service that freezes in the hour that ends at its `retired_at` stays too. The thaw of a service that stayed is its last line in `history`.
-- A `retired_at` may be in the past. Its team's releases since then are judged afresh, and a freeze that began after it never happened.
 - A retired service can be blamed for its own failures, so a later finding may give it back those that an earlier one moved away. `charges` names its budget for what it's blamed for, but once it has left the standings, none of them feels the charge.
-- A retired service's open tasks make its team's releases fixes, and a team with no remaining service may have waivers.
 - `gate` refuses a retired service even for an emergency, or while it's still frozen. It says so ahead of an unknown `--task`.
 
 ### Refusals
 - The whole input is refused, even for a record dated after the report, if it has an unknown JSON field, a repeated name or id, two counts for one service and hour, a name that isn't recorded, an empty period, a finding before its incident, a task done before it was opened, a waiver that doesn't expire after it's granted, or findings made at the same time that blame different services for the same failures. A row of 0 good and 0 bad is checked like any other.
-- Two teams' names can't differ only in case, in spaces at either end, or in how an accent is typed. A waiver's team has to be spelled just as a service spells it, and its reason can't be blank.
+- A waiver's team has to be spelled just as a service spells it, even if that service is retired, and its reason can't be blank.
 - Blame for failures since the blamed service retired is refused even if they're exempt. Of several such incidents, the refusal names the first by its service, then by `found_at`, and then by id.
 - If several required tasks were open when the counts begin, the refusal names the oldest, and then the lowest id. If no hour has data, no task is refused.
 - A count's `hour`, a `retired_at`, a `found_at`, a `granted_at`, an `expires_at`, a `shipped_at` and the time of a `Report` or a gate are in the years 0 to 9999, in UTC.
 - A target has up to four decimal places, and whatever is wrong with one, the message says that it's a percentage. A window is 1 to 65,535 days.
 - Invalid records exit 1 even if `--service` or `--task` is unknown too, and lost output exits 3 whatever the verdict.
-- The counts needn't end with a line break, so a file that's cut off inside its last number is read as it stands.
 
 ### Printing
 - The allowance is rounded down and the share used is rounded up, to a tenth. Decisions use exact values.
