@@ -130,9 +130,7 @@ fn Account.add_incident(edit self, incident: Incident) {
   claim @blames == old @blames + blames_on(incident, incident.service)
 
   @incidents.push(incident)
-  for at, Finding { at_fault, found_at } in incident.findings {
-    invariant @blames == old @blames + blames_on(incident, incident.service)[..at]
-
+  for Finding { at_fault, found_at } in incident.findings {
     @blames.push(Blame { incident: incident.id, period: incident.period(), at_fault, found_at })
   }
 }

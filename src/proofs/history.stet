@@ -90,13 +90,11 @@ proof fn one_more_judged(
   prove every hour: Hour {
     if hour <= start { is_judged_at(after, account, postings, hour) }
   } by {
-    prove is_judged_at(before, account, postings, hour)
     prove after.filter(change => change.at < hour) == before.filter(change => change.at < hour)
     prove after.filter(change => change.at <= hour) == before.filter(change => change.at <= hour)
   }
 
   prove after.filter(change => change.at < now) == before
-  prove after.filter(change => change.at <= now) == after
   prove is_judged(after, account, usage, now)
   prove is_judged_at(after, account, postings, now)
 }

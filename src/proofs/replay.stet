@@ -99,8 +99,6 @@ proof fn at_start(window: Window, pending: Pending, account: Account, postings: 
   require pending.counts == account.counts, pending.postings == postings
   claim shows(window, account, postings, first_hour)
   claim pending.is_after(account, postings, first_hour) and pending.is_idle_until(first_hour)
-
-  prove window.is_empty()
 }
 
 // The window stays right until the next hour that the loop visits.

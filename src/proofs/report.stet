@@ -38,7 +38,4 @@ proof fn cut_keeps_earlier(history: [Change], cut: Hour, hour: Hour) {
 proof fn only_a_freeze_keeps(report: ServiceReport, catalog: Catalog, at: Hour) {
   require report.is_right(catalog, at), report.stays(at)
   claim report.is_frozen_if_retired(at)
-
-  prove report.history.filter(change => change.at <= at) == report.history
-  prove not may_leave(report.service, report.history, at)
 }

@@ -32,7 +32,6 @@ proof fn no_future_beats_the_best(track: Track, best: Usage, hours: Int, hourly_
     }
   } by {
     worse_never_recovers(track.policy, best, usage)
-    prove track.window.data_in(track.window.slots.size - hours) >= 0
   }
 }
 
